@@ -1,0 +1,19 @@
+# Notes
+
+## Open questions
+- **Can one item have limits of its own?** SPEC.md has the engineer set "how many places an item may
+  move earlier or later". We read that as two numbers for the whole stream. With those, no two items
+  have the same deadline, and looking ahead comes down to asking whether the oldest item is due.
+  Limits for each item would need a real scheduler, and a larger buffer.
+- **Which measure of surviving order is meant?** SPEC.md names none. We give the usual one, the share
+  of pairs that are still in order. That tends to 100% on a long stream, however well it's mixed, so
+  we also give measures that don't depend on the stream's length.
+
+## Rules that must always hold
+1. Every item that I put in comes out exactly once.
+2. No item comes out more places earlier or later than I allowed.
+3. Items that share a key come out in the order that they went in.
+4. A random pick never forces another item to miss its limit, and no item is kept out of the draw
+   without need.
+5. Memory depends on my limits, and not on how long the stream is or how many keys it has had.
+6. The measure of surviving order tells the truth about the order that it was shown.
