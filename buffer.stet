@@ -1,18 +1,30 @@
-// Holds the items that have arrived and haven't left. It knows nothing of limits or chance.
+// Holds the items that have arrived and haven't left, and keeps track of which may leave without
+// passing an older item of the same key. It knows nothing of limits or chance.
 //
 // An item is known by its position, which is the number of items that arrived before it.
 
-pub type Buffer<Item: Owned> {
+// The held items of each key form a queue, in which each has the position of the one behind it.
+pub data Held<Item: Owned, K: Key + Copy + Owned> { item: Item, key: K?, follower: Int? }
+
+pub type Buffer<Item: Owned, K: Key + Copy + Owned> {
   pub readonly arrived: Size,
-  pub readonly held: Map<Int, Item>,
+  pub readonly held: Map<Int, Held<Item, K>>,
+  // The items that have no key, and the front of each key's queue.
+  pub readonly ready: Set<Int>,
+  // The back of each key's queue. A key is forgotten when its last item leaves.
+  newest: Map<K, Int>,
 
   // The whole history, for proofs. It takes no memory.
   pub readonly items: ProofOnly<List<Item>>,
+  pub readonly keys: ProofOnly<List<K?>>,
   pub readonly departures: ProofOnly<List<Int>>,
 }
-  claim @items.size == @arrived and @departures.size + @held.size == @arrived
-  claim every position, item in @held {
-    0 <= position < @arrived and identical(item, @items[position])
+  claim @items.size == @arrived and @keys.size == @arrived
+  claim @departures.size + @held.size == @arrived
+  claim every position, entry in @held {
+    0 <= position < @arrived
+      and identical(entry.item, @items[position])
+      and entry.key == @keys[position]
   }
   // Each item has either left or is still held, and none has left twice.
   claim every position in @departures { 0 <= position < @arrived and not @held.has(position) }
@@ -20,33 +32,104 @@ pub type Buffer<Item: Owned> {
   claim every second in 0..@departures.size {
     every first in 0..second { @departures[first] != @departures[second] }
   }
+  // No item has left ahead of an older one with its key.
+  claim every gone in @departures {
+    every position, _ in @held {
+      if share_key(@keys, gone, position) { gone < position }
+    }
+  }
+  claim every second in 0..@departures.size {
+    every first in 0..second {
+      if share_key(@keys, @departures[first], @departures[second]) {
+        @departures[first] < @departures[second]
+      }
+    }
+  }
+  // An item is ready exactly when no older one with its key is held.
+  claim every position in @ready { @held.has(position) }
+  claim every position in @ready {
+    every other, _ in @held {
+      if share_key(@keys, position, other) { position <= other }
+    }
+  }
+  claim every position, _ in @held {
+    @ready.has(position)
+      or any other, _ in @held { other < position and share_key(@keys, position, other) }
+  }
+  // The links are right.
+  claim every position, entry in @held {
+    if entry.follower is some(follower) {
+      position < follower and @held.has(follower) and share_key(@keys, position, follower)
+    }
+  }
+  claim every position, entry in @held {
+    every other, _ in @held {
+      if position < other and share_key(@keys, position, other) {
+        entry.follower is some(follower) and follower <= other
+      }
+    }
+  }
+  claim every key, position in @newest {
+    @held.get(position) is some(entry) and entry.key == key and entry.follower is none
+  }
+  claim every _, entry in @held {
+    if entry.key is some(key) { @newest.has(key) }
+  }
 
-pub fn Buffer.new() -> Buffer<Item> {
-  Buffer { arrived: 0, held: Map(), items: proof_only([]), departures: proof_only([]) }
+pub fn Buffer.new() -> Buffer<Item, K> {
+  Buffer {
+    arrived: 0,
+    held: Map(),
+    ready: Set(),
+    newest: Map(),
+    items: proof_only([]),
+    keys: proof_only([]),
+    departures: proof_only([]),
+  }
 }
 
 pub fn Buffer.departed(self) -> Int { @arrived - @held.size }
 
-pub fn Buffer.add(edit self, take item: Item) {
-  claim identical(@items, old @items + [old item]) and @departures == old @departures
+pub fn Buffer.add(edit self, take item: Item, take key: K?) {
+  claim identical(@items, old @items + [old item]) and @keys == old @keys + [old key]
+  claim @departures == old @departures
   claim every position: Int {
     @held.has(position) == (position == old @arrived or (old @held).has(position))
   }
 
   @items = proof_only(@items + [item])
-  @held[@arrived] = item
+  @keys = proof_only(@keys + [key])
+  if key is some(shared) and @newest.put(shared, @arrived) is some(ahead) {
+    @held[ahead].follower = @arrived
+  } else {
+    @ready.add(@arrived)
+  }
+
+  @held[@arrived] = Held { item, key, follower: none }
   @arrived += 1
 }
 
 pub fn Buffer.remove(edit self, position: Int) -> Item {
-  proved require @held.has(position)
+  proved require @ready.has(position)
 
-  claim identical(@items, old @items) and @departures == old @departures + [position]
-  claim identical(result, @items[position])
+  claim identical(@items, old @items) and @keys == old @keys
+  claim @departures == old @departures + [position] and identical(result, @items[position])
   claim every other: Int {
     @held.has(other) == (other != position and (old @held).has(other))
   }
 
+  Held { item, key, follower } = @held.swap_remove(position) else panic("a ready item is held")
+  @ready.swap_remove(position)
+  if follower is some(next) {
+    @ready.add(next)
+  } else if key is some(finished) {
+    @newest.swap_remove(finished)
+  }
+
   @departures = proof_only(@departures + [position])
-  @held.swap_remove(position) else panic("only a held item is removed")
+  item
+}
+
+pub spec fn share_key<K: Exact + Equal>(keys: [K?], a: Int, b: Int) -> Bool {
+  0 <= a < keys.size and 0 <= b < keys.size and keys[a] is not none and keys[a] == keys[b]
 }

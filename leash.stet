@@ -1,4 +1,5 @@
-// Shuffles an endless stream in bounded memory, while limiting how far any item moves.
+// Shuffles an endless stream in bounded memory, while limiting how far any item moves and
+// keeping the items that share a key in their original order.
 
 pub module
 
@@ -14,9 +15,10 @@ pub data Limits { earlier: Places, later: Places }
 // An item, with its places in the input and in the output. Both count from 0.
 pub data Released<Item> { item: Item, from: Int, to: Int }
 
-pub type Shuffler<Item: Owned> {
+// K is the type of the keys. It can be left out if they're Text, or if there are none.
+pub type Shuffler<Item: Owned, K: Key + Copy + Owned = Text> {
   pub readonly limits: Limits,
-  buffer: Buffer<Item>,
+  buffer: Buffer<Item, K>,
   rng: random.Rng,
 }
   // Memory is bounded.
@@ -25,7 +27,7 @@ pub type Shuffler<Item: Owned> {
   claim kept_to(@buffer, @limits)
 
 // The same seed, limits and calls always give the same order.
-pub fn Shuffler.new(limits: Limits, seed: i128) -> Shuffler<Item> {
+pub fn Shuffler.new(limits: Limits, seed: i128) -> Shuffler<Item, K> {
   claim result.limits == limits and result.pushed().size == 0 and result.order().size == 0
 
   Shuffler { limits, buffer: Buffer(), rng: random.new(seed) }
@@ -39,13 +41,15 @@ pub fn Shuffler.held(self) -> Size {
 }
 
 // Takes the stream's next item. The first `limits.earlier` items fill the buffer, and after that
-// each push releases one.
-pub fn Shuffler.push(edit self, take item: Item) -> Released<Item>? {
+// each push releases one. Items that are given the same key come out in the order that they went
+// in.
+pub fn Shuffler.push(edit self, take item: Item, take key: K? = none) -> Released<Item>? {
   claim @limits == old @limits and identical(@pushed(), (old self).pushed() + [old item])
+  claim @keys() == (old self).keys() + [old key]
   claim (result is none) == ((old self).held() < @limits.earlier)
   claim @has_released(result, (old self).order())
 
-  @buffer.add(item)
+  @buffer.add(item, key)
   if @buffer.held.size <= @limits.earlier { return none }
   release(edit @buffer, @limits, edit @rng)
 }
@@ -54,6 +58,7 @@ pub fn Shuffler.push(edit self, take item: Item) -> Released<Item>? {
 // when the stream ends. It's also safe in mid-stream, though there's less to choose from.
 pub fn Shuffler.pop(edit self) -> Released<Item>? {
   claim @limits == old @limits and identical(@pushed(), (old self).pushed())
+  claim @keys() == (old self).keys()
   claim (result is none) == ((old self).held() == 0)
   claim @has_released(result, (old self).order())
 
@@ -62,20 +67,21 @@ pub fn Shuffler.pop(edit self) -> Released<Item>? {
 }
 
 // No pick can be too early, because the buffer only has items that may take the next place.
-fn release<Item: Owned>(
-  edit buffer: Buffer<Item>,
+fn release<Item: Owned, K: Key + Copy + Owned>(
+  edit buffer: Buffer<Item, K>,
   limits: Limits,
   edit rng: random.Rng,
 ) -> Released<Item> {
   proved require 1 <= buffer.held.size <= limits.earlier + 1 and kept_to(buffer, limits)
 
   claim kept_to(buffer, limits) and identical(buffer.items, old buffer.items)
+  claim buffer.keys == old buffer.keys
   claim buffer.departures == old buffer.departures + [result.from]
   claim result.to == old buffer.departures.size
     and identical(result.item, buffer.items[result.from])
 
   to = buffer.departed()
-  from = due_item(buffer, limits) else buffer.held.key_at(rng.below(buffer.held.size))
+  from = due_item(buffer, limits) else buffer.ready.key_at(rng.below(buffer.ready.size))
   Released { item: buffer.remove(from), from, to }
 }
 
@@ -83,8 +89,9 @@ fn release<Item: Owned>(
 //
 // Every item has the same allowance, so the deadlines are all different and in order of arrival. If
 // the oldest item can wait one more place, the second oldest can wait two, and so on. Then any pick
-// leaves time for the rest. If it can't wait, any other pick would make it late.
-fn due_item<Item: Owned>(buffer: Buffer<Item>, limits: Limits) -> Int? {
+// leaves time for the rest. If it can't wait, any other pick would make it late. Keys
+// change none of this, since they never stand in the way of the oldest item.
+fn due_item<Item: Owned, K: Key + Copy + Owned>(buffer: Buffer<Item, K>, limits: Limits) -> Int? {
   position = buffer.departed() - limits.later
   if buffer.held.has(position) { position } else { none }
 }
@@ -93,6 +100,9 @@ fn due_item<Item: Owned>(buffer: Buffer<Item>, limits: Limits) -> Int? {
 
 // Every item that has been pushed, in order.
 pub spec fn Shuffler.pushed(self) -> [Item] { @buffer.items }
+
+// The key that each of those was given.
+pub spec fn Shuffler.keys(self) -> [K?] { @buffer.keys }
 
 // For each item that has come out, its place in the input.
 pub spec fn Shuffler.order(self) -> [Int] { @buffer.departures }
@@ -107,7 +117,10 @@ pub spec fn Shuffler.has_released(self, returned: Released<Item>?, before: [Int]
     and identical(released.item, @pushed()[released.from])
 }
 
-spec fn kept_to<Item: Owned>(buffer: Buffer<Item>, limits: Limits) -> Bool {
+spec fn kept_to<Item: Owned, K: Key + Copy + Owned>(
+  buffer: Buffer<Item, K>,
+  limits: Limits,
+) -> Bool {
   (every to, from in buffer.departures { from - limits.earlier <= to <= from + limits.later })
     and every from, _ in buffer.held { buffer.departures.size <= from + limits.later }
 }
