@@ -92,6 +92,15 @@ fn release<Item: Owned, K: Key + Copy + Owned>(
 // leaves time for the rest. If it can't wait, any other pick would make it late. Keys
 // change none of this, since they never stand in the way of the oldest item.
 fn due_item<Item: Owned, K: Key + Copy + Owned>(buffer: Buffer<Item, K>, limits: Limits) -> Int? {
+  proved require kept_to(buffer, limits)
+
+  // An item is returned exactly when waiting would make it late, and no key holds it back.
+  claim every from, _ in buffer.held {
+    (result == from) == (buffer.departures.size + 1 - from > limits.later)
+  }
+
+  claim if result is some(from) { buffer.ready.has(from) }
+
   position = buffer.departed() - limits.later
   if buffer.held.has(position) { position } else { none }
 }

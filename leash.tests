@@ -83,3 +83,40 @@ test "the seed decides the order" {
   expect shuffled(no_keys(50), limits, 1) == shuffled(no_keys(50), limits, 1)
   expect shuffled(no_keys(50), limits, 1) != shuffled(no_keys(50), limits, 2)
 }
+
+// Every order of the numbers below `count`.
+fn permutations(count: Size) -> List<List<Int>> {
+  var orders: List<List<Int>> = [[]]
+  for number in 0..count {
+    orders = orders.flat_map(order => List.filled_by(number + 1, at => {
+      var longer = copy order
+      longer.insert(at, number)
+      longer
+    }))
+  }
+
+  orders
+}
+
+// A look-ahead that was too bold would give an order that isn't allowed, and one that was too timid
+// would miss some that are.
+test "the orders that come out are exactly those that the rules allow" {
+  limits = Limits { earlier: each(0..=4), later: each(0..=4) }
+  keys: List<Color?> =
+    each(no_keys(5), [:red, none, :red, none, :red], [:red, :green, :green, :red, :blue])
+
+  allowed = permutations(keys.size).filter(order => is_allowed(order, keys, limits))
+  expect Set.of(List.filled_by(2000, seed => shuffled(keys, limits, seed))) == Set.of(allowed)
+}
+
+test "each eligible item is as likely as the others to be picked" {
+  keys: List<Color?> = [:red, :red, none, :green, :red, none]
+  var firsts = Map<Int, Int>()
+  for seed in 0..4000 {
+    firsts.increment(shuffled(keys, Limits { earlier: 5, later: 5 }, seed)[0])
+  }
+
+  // Each count should be 1000, with a standard deviation of 27.
+  expect firsts.keys().sorted() == [0, 2, 3, 5]
+  expect firsts.all((_, count) => 900 <= count <= 1100)
+}
