@@ -3,6 +3,8 @@
 //
 // An item is known by its position, which is the number of items that arrived before it.
 
+pub data Arrival<Item, K> { item: Item, key: K? }
+
 // The held items of each key form a queue, in which each has the position of the one behind it.
 pub data Held<Item: Owned, K: Key + Copy + Owned> { item: Item, key: K?, follower: Int? }
 
@@ -15,16 +17,14 @@ pub type Buffer<Item: Owned, K: Key + Copy + Owned> {
   newest: Map<K, Int>,
 
   // The whole history, for proofs. It takes no memory.
-  pub readonly items: ProofOnly<List<Item>>,
-  pub readonly keys: ProofOnly<List<K?>>,
+  pub readonly arrivals: ProofOnly<List<Arrival<Item, K>>>,
   pub readonly departures: ProofOnly<List<Int>>,
 }
-  claim @items.size == @arrived and @keys.size == @arrived
-  claim @departures.size + @held.size == @arrived
+  claim @arrivals.size == @arrived and @departures.size + @held.size == @arrived
   claim every position, entry in @held {
     0 <= position < @arrived
-      and identical(entry.item, @items[position])
-      and entry.key == @keys[position]
+      and identical(entry.item, @arrivals[position].item)
+      and entry.key == @arrivals[position].key
   }
   // Each item has either left or is still held, and none has left twice.
   claim every position in @departures { 0 <= position < @arrived and not @held.has(position) }
@@ -35,12 +35,12 @@ pub type Buffer<Item: Owned, K: Key + Copy + Owned> {
   // No item has left ahead of an older one with its key.
   claim every gone in @departures {
     every position, _ in @held {
-      if share_key(@keys, gone, position) { gone < position }
+      if share_key(@arrivals, gone, position) { gone < position }
     }
   }
   claim every second in 0..@departures.size {
     every first in 0..second {
-      if share_key(@keys, @departures[first], @departures[second]) {
+      if share_key(@arrivals, @departures[first], @departures[second]) {
         @departures[first] < @departures[second]
       }
     }
@@ -49,22 +49,22 @@ pub type Buffer<Item: Owned, K: Key + Copy + Owned> {
   claim every position in @ready { @held.has(position) }
   claim every position in @ready {
     every other, _ in @held {
-      if share_key(@keys, position, other) { position <= other }
+      if share_key(@arrivals, position, other) { position <= other }
     }
   }
   claim every position, _ in @held {
     @ready.has(position)
-      or any other, _ in @held { other < position and share_key(@keys, position, other) }
+      or any other, _ in @held { other < position and share_key(@arrivals, position, other) }
   }
   // The links are right.
   claim every position, entry in @held {
     if entry.follower is some(follower) {
-      position < follower and @held.has(follower) and share_key(@keys, position, follower)
+      position < follower and @held.has(follower) and share_key(@arrivals, position, follower)
     }
   }
   claim every position, entry in @held {
     every other, _ in @held {
-      if position < other and share_key(@keys, position, other) {
+      if position < other and share_key(@arrivals, position, other) {
         entry.follower is some(follower) and follower <= other
       }
     }
@@ -82,8 +82,7 @@ pub fn Buffer.new() -> Buffer<Item, K> {
     held: Map(),
     ready: Set(),
     newest: Map(),
-    items: proof_only([]),
-    keys: proof_only([]),
+    arrivals: proof_only([]),
     departures: proof_only([]),
   }
 }
@@ -91,14 +90,13 @@ pub fn Buffer.new() -> Buffer<Item, K> {
 pub fn Buffer.departed(self) -> Int { @arrived - @held.size }
 
 pub fn Buffer.add(edit self, take item: Item, take key: K?) {
-  claim identical(@items, old @items + [old item]) and @keys == old @keys + [old key]
+  claim identical(@arrivals, old @arrivals + [Arrival { item: old item, key: old key }])
   claim @departures == old @departures
   claim every position: Int {
     @held.has(position) == (position == old @arrived or (old @held).has(position))
   }
 
-  @items = proof_only(@items + [item])
-  @keys = proof_only(@keys + [key])
+  @arrivals = proof_only(@arrivals + [Arrival { item, key }])
   if key is some(shared) and @newest.put(shared, @arrived) is some(ahead) {
     @held[ahead].follower = @arrived
   } else {
@@ -112,8 +110,8 @@ pub fn Buffer.add(edit self, take item: Item, take key: K?) {
 pub fn Buffer.remove(edit self, position: Int) -> Item {
   proved require @ready.has(position)
 
-  claim identical(@items, old @items) and @keys == old @keys
-  claim @departures == old @departures + [position] and identical(result, @items[position])
+  claim identical(@arrivals, old @arrivals)
+  claim @departures == old @departures + [position] and identical(result, @arrivals[position].item)
   claim every other: Int {
     @held.has(other) == (other != position and (old @held).has(other))
   }
@@ -130,6 +128,23 @@ pub fn Buffer.remove(edit self, position: Int) -> Item {
   item
 }
 
-pub spec fn share_key<K: Exact + Equal>(keys: [K?], a: Int, b: Int) -> Bool {
-  0 <= a < keys.size and 0 <= b < keys.size and keys[a] is not none and keys[a] == keys[b]
+spec fn share_key<Item, K: Equal>(arrivals: [Arrival<Item, K>], a: Int, b: Int) -> Bool {
+  0 <= a < arrivals.size
+    and 0 <= b < arrivals.size
+    and arrivals[a].key is not none
+    and arrivals[a].key == arrivals[b].key
+}
+
+// Keys can't bring the stream to a halt. Each item that isn't ready is behind an older one, and
+// following those back ends at one that is.
+pub proof fn Buffer.something_is_ready(self, position: Int) {
+  require @held.has(position)
+  decreases position
+
+  claim @ready.size > 0
+
+  if not @ready.has(position)
+      and @held.keys().first_where(other => other < position) is some(older) {
+    @something_is_ready(older)
+  }
 }

@@ -3,8 +3,12 @@
 
 pub module
 
+must only panic explicitly
+
 import random
 import ./buffer { Buffer }
+
+pub type Arrival<Item, K> = buffer.Arrival<Item, K>
 
 pub type Places = Int where it >= 0
 
@@ -44,8 +48,8 @@ pub fn Shuffler.held(self) -> Size {
 // each push releases one. Items that are given the same key come out in the order that they went
 // in.
 pub fn Shuffler.push(edit self, take item: Item, take key: K? = none) -> Released<Item>? {
-  claim @limits == old @limits and identical(@pushed(), (old self).pushed() + [old item])
-  claim @keys() == (old self).keys() + [old key]
+  claim @limits == old @limits
+    and identical(@pushed(), (old self).pushed() + [Arrival { item: old item, key: old key }])
   claim (result is none) == ((old self).held() < @limits.earlier)
   claim @has_released(result, (old self).order())
 
@@ -58,9 +62,9 @@ pub fn Shuffler.push(edit self, take item: Item, take key: K? = none) -> Release
 // when the stream ends. It's also safe in mid-stream, though there's less to choose from.
 pub fn Shuffler.pop(edit self) -> Released<Item>? {
   claim @limits == old @limits and identical(@pushed(), (old self).pushed())
-  claim @keys() == (old self).keys()
   claim (result is none) == ((old self).held() == 0)
   claim @has_released(result, (old self).order())
+  claim never panics
 
   if @buffer.held.is_empty() { return none }
   release(edit @buffer, @limits, edit @rng)
@@ -74,12 +78,12 @@ fn release<Item: Owned, K: Key + Copy + Owned>(
 ) -> Released<Item> {
   proved require 1 <= buffer.held.size <= limits.earlier + 1 and kept_to(buffer, limits)
 
-  claim kept_to(buffer, limits) and identical(buffer.items, old buffer.items)
-  claim buffer.keys == old buffer.keys
+  claim kept_to(buffer, limits) and identical(buffer.arrivals, old buffer.arrivals)
   claim buffer.departures == old buffer.departures + [result.from]
   claim result.to == old buffer.departures.size
-    and identical(result.item, buffer.items[result.from])
+    and identical(result.item, buffer.arrivals[result.from].item)
 
+  proof buffer.something_is_ready(buffer.held.key_at(0))
   to = buffer.departed()
   from = due_item(buffer, limits) else buffer.ready.key_at(rng.below(buffer.ready.size))
   Released { item: buffer.remove(from), from, to }
@@ -107,11 +111,8 @@ fn due_item<Item: Owned, K: Key + Copy + Owned>(buffer: Buffer<Item, K>, limits:
 
 // The claims are written in these terms, which are never compiled.
 
-// Every item that has been pushed, in order.
-pub spec fn Shuffler.pushed(self) -> [Item] { @buffer.items }
-
-// The key that each of those was given.
-pub spec fn Shuffler.keys(self) -> [K?] { @buffer.keys }
+// Every item that has been pushed, with its key, in order.
+pub spec fn Shuffler.pushed(self) -> [Arrival<Item, K>] { @buffer.arrivals }
 
 // For each item that has come out, its place in the input.
 pub spec fn Shuffler.order(self) -> [Int] { @buffer.departures }
@@ -123,7 +124,7 @@ pub spec fn Shuffler.has_released(self, returned: Released<Item>?, before: [Int]
   @order() == before + [released.from]
     and released.to == before.size
     and 0 <= released.from < @pushed().size
-    and identical(released.item, @pushed()[released.from])
+    and identical(released.item, @pushed()[released.from].item)
 }
 
 spec fn kept_to<Item: Owned, K: Key + Copy + Owned>(
