@@ -7,8 +7,12 @@ must only panic explicitly
 
 import random
 import ./buffer { Buffer }
+import ./meter
 
 pub type Arrival<Item, K> = buffer.Arrival<Item, K>
+
+pub type Meter = meter.Meter
+pub type Repeated = meter.Repeated
 
 pub type Places = Int where it >= 0
 
@@ -17,7 +21,7 @@ pub type Places = Int where it >= 0
 pub data Limits { earlier: Places, later: Places }
 
 // An item, with its places in the input and in the output. Both count from 0.
-pub data Released<Item> { item: Item, from: Int, to: Int }
+pub data Released<Item> { item: Item, from: Size, to: Size }
 
 // K is the type of the keys. It can be left out if they're Text, or if there are none.
 pub type Shuffler<Item: Owned, K: Key + Copy + Owned = Text> {
