@@ -1,6 +1,6 @@
 // Measures how much of a stream's original order survives, without storing the stream.
 
-import sorted { SortedSet }
+import ./seen { Seen }
 
 // The meter was shown the same place twice.
 pub data Repeated { from: Size }
@@ -26,10 +26,7 @@ pub type Meter {
   pub readonly farthest_later: Size = 0,
 
   previous: Size? = none,
-  // Every place before first_missing has been recorded, and so has each one in `ahead`. Only those
-  // can have overtaken an item that's still to come.
-  first_missing: Size = 0,
-  ahead: SortedSet<Size> = SortedSet.new(),
+  seen: Seen = Seen(),
 }
 
 pub fn Meter.new() -> Meter { Meter {} }
@@ -39,7 +36,7 @@ pub fn Meter.new() -> Meter { Meter {} }
 pub fn Meter.record(edit self, from: Size) fails Repeated {
   claim if fails { identical(self, old self) }
 
-  if from < @first_missing or @ahead.has(from) { fail Repeated { from } }
+  if @seen.has(from) { fail Repeated { from } }
 
   to = @items
   @items += 1
@@ -49,10 +46,8 @@ pub fn Meter.record(edit self, from: Size) fails Repeated {
   @total_distance += (to - from).abs()
   @farthest_earlier = max(@farthest_earlier, from - to)
   @farthest_later = max(@farthest_later, to - from)
-  @swapped_pairs += @ahead.iter().greater_than(from).count()
-
-  _ = @ahead.add(from)
-  while @ahead.remove(@first_missing) { @first_missing += 1 }
+  @swapped_pairs += @seen.count_above(from)
+  @seen.add(from)
 }
 
 // The share of all pairs of items that are still in order: 1 if nothing moved, about 0.5 after a

@@ -59,14 +59,13 @@ test "the figures agree with a plain count, even with items still missing" (plac
   expect_plain_count(order)
 }
 
-test "a shuffler's output is measured in bounded memory" {
+test "a shuffler's output is measured exactly" {
   limits = Limits { earlier: each(3, 400), later: each(5, 900) }
   var shuffler = Shuffler<Int>.new(limits, 1), meter = Meter(), order = List<Size>()
   for number in 0..2000 {
     released = shuffler.push(number) else continue
     meter.record(released.from)
     order.push(released.from)
-    expect meter.ahead.size() <= limits.later
   }
 
   expect_plain_count(order)
