@@ -17,3 +17,13 @@
    without need.
 5. Memory depends on my limits, and not on how long the stream is or how many keys it has had.
 6. The measure of surviving order tells the truth about the order that it was shown.
+
+## Other rules
+- A push into a full buffer may release the very item that was pushed.
+- After pops in mid-stream, pushes return none until the buffer is full again.
+- Limits count places in the stream, and not time. A held item waits until there's a push or a pop.
+- A key may be used again at any time. An item has at most one.
+- A meter with fewer than two items says that all of the order survives, and with none, that the mean
+  distance is 0.
+- A meter that's never shown some place remembers every later one, in case the missing one turns up.
+- A `record` that fails changes nothing.

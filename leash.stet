@@ -9,8 +9,7 @@ import random
 import ./buffer { Buffer }
 import ./meter
 
-pub type Arrival<Item, K> = buffer.Arrival<Item, K>
-
+// Measures how much of the original order survives. Give `record` each released item's `from`.
 pub type Meter = meter.Meter
 pub type Repeated = meter.Repeated
 
@@ -97,8 +96,8 @@ fn release<Item: Owned, K: Key + Copy + Owned>(
 //
 // Every item has the same allowance, so the deadlines are all different and in order of arrival. If
 // the oldest item can wait one more place, the second oldest can wait two, and so on. Then any pick
-// leaves time for the rest. If it can't wait, any other pick would make it late. Keys
-// change none of this, since they never stand in the way of the oldest item.
+// leaves time for the rest. If it can't wait, any other pick would make it late. Keys change none
+// of this, since they never stand in the way of the oldest item.
 fn due_item<Item: Owned, K: Key + Copy + Owned>(buffer: Buffer<Item, K>, limits: Limits) -> Int? {
   proved require kept_to(buffer, limits)
 
@@ -115,14 +114,15 @@ fn due_item<Item: Owned, K: Key + Copy + Owned>(buffer: Buffer<Item, K>, limits:
 
 // The claims are written in these terms, which are never compiled.
 
+pub type Arrival<Item, K> = buffer.Arrival<Item, K>
+
 // Every item that has been pushed, with its key, in order.
 pub spec fn Shuffler.pushed(self) -> [Arrival<Item, K>] { @buffer.arrivals }
 
 // For each item that has come out, its place in the input.
 pub spec fn Shuffler.order(self) -> [Int] { @buffer.departures }
 
-// Whether the output has grown by just what a call returned, and that is the item that it claims to
-// be.
+// Whether the output has grown by just what a call returned, with the right item and places.
 pub spec fn Shuffler.has_released(self, returned: Released<Item>?, before: [Int]) -> Bool {
   released = returned else return @order() == before
   @order() == before + [released.from]
