@@ -3,6 +3,8 @@
 //
 // An item is known by its position, which is the number of items that arrived before it.
 
+import ./places { one_more }
+
 pub data Arrival<Item, K> { item: Item, key: K? }
 
 // The held items of each key form a queue, in which each has the position of the one behind it.
@@ -104,7 +106,7 @@ pub fn Buffer.add(edit self, take item: Item, take key: K?) {
   }
 
   @held[@arrived] = Held { item, key, follower: none }
-  @arrived += 1
+  @arrived = one_more(@arrived)
 }
 
 pub fn Buffer.remove(edit self, position: Int) -> Item {

@@ -8,6 +8,7 @@ must only panic explicitly
 import random
 import ./buffer { Buffer }
 import ./meter
+import ./places { out_of_places }
 
 // Measures how much of the original order survives. Give `record` each released item's `from`.
 pub type Meter = meter.Meter
@@ -55,6 +56,8 @@ pub fn Shuffler.push(edit self, take item: Item, take key: K? = none) -> Release
     and identical(@pushed(), (old self).pushed() + [Arrival { item: old item, key: old key }])
   claim (result is none) == ((old self).held() < @limits.earlier)
   claim @has_released(result, (old self).order())
+  claim never panics except [out_of_places]
+  claim terminates
 
   @buffer.add(item, key)
   if @buffer.held.size <= @limits.earlier { return none }
@@ -68,6 +71,7 @@ pub fn Shuffler.pop(edit self) -> Released<Item>? {
   claim (result is none) == ((old self).held() == 0)
   claim @has_released(result, (old self).order())
   claim never panics
+  claim terminates
 
   if @buffer.held.is_empty() { return none }
   release(edit @buffer, @limits, edit @rng)

@@ -1,5 +1,6 @@
 // This file is only here for its proof, which puts SPEC.md's rules in terms of what a caller sees.
 import ./leash { Limits, Released, Shuffler }
+import ./places { out_of_places }
 
 // An item to push, and how many times to pop before pushing it.
 pub data Step { item: Text, key: Text?, pops_before: Size }
@@ -34,6 +35,7 @@ pub fn run(stream: [Step], limits: Limits, seed: i128) -> List<Released<Text>> {
     }
   }
 
+  claim never panics except [out_of_places]
   claim terminates
 
   var shuffler = Shuffler<Text, Text>.new(limits, seed), output = List<Released<Text>>()
