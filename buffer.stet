@@ -98,6 +98,9 @@ pub fn Buffer.add(edit self, take item: Item, take key: K?) {
     @held.has(position) == (position == old @arrived or (old @held).has(position))
   }
 
+  claim @ready.keys()
+    == (old @ready).keys() + if @ready.has(old @arrived) { [old @arrived] } else { [] }
+
   @arrivals = proof_only(@arrivals + [Arrival { item, key }])
   if key is some(shared) and @newest.put(shared, @arrived) is some(ahead) {
     @held[ahead].follower = @arrived

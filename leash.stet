@@ -56,6 +56,7 @@ pub fn Shuffler.push(edit self, take item: Item, take key: K? = none) -> Release
     and identical(@pushed(), (old self).pushed() + [Arrival { item: old item, key: old key }])
   claim (result is none) == ((old self).held() < @limits.earlier)
   claim @has_released(result, (old self).order())
+  claim if result is some(released) { @drew_fairly(released.from, old self) }
   claim never panics except [out_of_places]
   claim terminates
 
@@ -70,6 +71,7 @@ pub fn Shuffler.pop(edit self) -> Released<Item>? {
   claim @limits == old @limits and identical(@pushed(), (old self).pushed())
   claim (result is none) == ((old self).held() == 0)
   claim @has_released(result, (old self).order())
+  claim if result is some(released) { @drew_fairly(released.from, old self) }
   claim never panics
   claim terminates
 
@@ -89,6 +91,16 @@ fn release<Item: Owned, K: Key + Copy + Owned>(
   claim buffer.departures == old buffer.departures + [result.from]
   claim result.to == old buffer.departures.size
     and identical(result.item, buffer.arrivals[result.from].item)
+
+  claim is_fair_draw(
+    result.from,
+    (old buffer.ready).keys(),
+    buffer.arrivals,
+    old buffer.departures,
+    limits,
+    old rng,
+    rng,
+  )
 
   proof buffer.something_is_ready(buffer.held.key_at(0))
   to = buffer.departed()
@@ -133,6 +145,67 @@ pub spec fn Shuffler.has_released(self, returned: Released<Item>?, before: [Int]
     and released.to == before.size
     and 0 <= released.from < @pushed().size
     and identical(released.item, @pushed()[released.from].item)
+}
+
+// Whether the item that a call released was drawn fairly. `before` is the shuffler before the call.
+// The entrants are lined up without looking at the generator, so their order can't rig the draw.
+pub spec fn Shuffler.drew_fairly(self, from: Int, before: Shuffler<Item, K>) -> Bool {
+  newcomer = before.pushed().size
+  entrants = before.buffer.ready.keys()
+    + if is_eligible(newcomer, @pushed(), before.order(), @limits) { [newcomer] } else { [] }
+
+  is_fair_draw(from, entrants, @pushed(), before.order(), @limits, before.rng, @rng)
+}
+
+// Either the winner was the only eligible item, or else the entrants were all of the eligible ones,
+// once each, and the generator's next number chose among them.
+spec fn is_fair_draw<Item, K: Equal>(
+  winner: Int,
+  entrants: [Int],
+  pushed: [Arrival<Item, K>],
+  order: [Int],
+  limits: Limits,
+  rng_before: random.Rng,
+  rng_after: random.Rng,
+) -> Bool {
+  if every from: Int { is_eligible(from, pushed, order, limits) == (from == winner) } {
+    return true
+  }
+
+  1 <= entrants.size <= Size.largest()
+    and entrants.all_distinct(from => from)
+    and (every from: Int {
+      is_eligible(from, pushed, order, limits) == entrants.has(from)
+    })
+    and entrants.get(roll(rng_before, entrants.size).0) == winner
+    and rng_after == roll(rng_before, entrants.size).1
+}
+
+// Whether an item could come out next without a rule being broken, then or later.
+spec fn is_eligible<Item, K: Equal>(
+  from: Int,
+  pushed: [Arrival<Item, K>],
+  order: [Int],
+  limits: Limits,
+) -> Bool {
+  0 <= from < pushed.size
+    and not order.has(from)
+    and from - order.size <= limits.earlier
+    and every other in 0..pushed.size {
+      if other != from and not order.has(other) {
+        order.size + 1 - other <= limits.later
+          and (other > from or pushed[from].key is none or pushed[other].key != pushed[from].key)
+      }
+    }
+}
+
+// The number that a generator would give, and its state afterward.
+fn roll(rng: random.Rng, sides: Int) -> (Int, random.Rng) {
+  require sides >= 1
+
+  var next = copy rng
+  number = next.below(sides)
+  (number, next)
 }
 
 spec fn kept_to<Item: Owned, K: Key + Copy + Owned>(

@@ -120,3 +120,34 @@ test "each eligible item is as likely as the others to be picked" {
   expect firsts.keys().sorted() == [0, 2, 3, 5]
   expect firsts.all((_, count) => 900 <= count <= 1100)
 }
+
+test "picks stay even in a large buffer, all along a stream" {
+  earlier = each(40, 300)
+  var shuffler = Shuffler<Int>.new(Limits { earlier, later: Int.max_value() }, 1)
+  var waiting = List<Int>(), wins_by_age = List.filled(earlier + 1, 0)
+  for number in 0..earlier + 200 * (earlier + 1) {
+    waiting.push(number)
+    released = shuffler.push(number) else continue
+    rank = waiting.partition_point(other => other < released.item)
+    expect waiting.remove(rank) == released.item
+    wins_by_age[rank] += 1
+  }
+
+  // Each count should be 200, with a standard deviation of 14.
+  expect wins_by_age.all(wins => 140 <= wins <= 260)
+}
+
+test "a pop from a large buffer may pick the front of any key's queue" {
+  key_count = 50
+  var wins = Map<Int, Int>()
+  for seed in 0..40 * key_count {
+    var shuffler = Shuffler<Int, Int>.new(Limits { earlier: 100, later: 100 }, seed)
+    for number in 0..100 { expect shuffler.push(number, number % key_count) is none }
+    released = shuffler.pop() else panic("the buffer is full")
+    wins.increment(released.item)
+  }
+
+  // Each count should be 40, with a standard deviation of 6.
+  expect wins.keys().sorted() == List.filled_by(key_count, i => i)
+  expect wins.all((_, count) => 16 <= count <= 64)
+}
