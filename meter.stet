@@ -1,5 +1,6 @@
 // Measures how much of a stream's original order survives, without storing the stream.
 
+import ./places { one_more, out_of_places }
 import ./seen { Seen }
 
 // The meter was shown the same place twice.
@@ -28,18 +29,40 @@ pub type Meter {
   previous: Size? = none,
   seen: Seen = Seen(),
 }
+  // Each count is true of the whole order that has been recorded.
+  claim @items == @seen.added.size and @previous == @seen.added.last()
+  claim @unmoved == unmoved_in(@seen.added)
+  claim @still_adjacent == adjacent_in(@seen.added)
+  claim @swapped_pairs == swapped_in(@seen.added)
+  claim @total_distance == distance_in(@seen.added)
+  claim every to, from in @seen.added {
+    from - to <= @farthest_earlier and to - from <= @farthest_later
+  }
+  claim @farthest_earlier == 0 or any to, from in @seen.added { from - to == @farthest_earlier }
+  claim @farthest_later == 0 or any to, from in @seen.added { to - from == @farthest_later }
+  // So an i128 has room for the totals.
+  claim 0 <= @swapped_pairs <= @items * Size.largest()
+    and 0 <= @total_distance <= @items * Size.largest()
 
-pub fn Meter.new() -> Meter { Meter {} }
+pub fn Meter.new() -> Meter {
+  claim result.recorded().size == 0
+
+  Meter {}
+}
 
 // Records the next item to come out, by its place in the input. Record every item from the start of
 // the stream, because the meter remembers all that overtook a missing one until that turns up.
 pub fn Meter.record(edit self, from: Size) fails Repeated {
+  claim fails == (old self).recorded().has(from)
   claim if fails { identical(self, old self) }
+  claim if succeeds { @recorded() == (old self).recorded() + [from] }
+  claim never panics except [out_of_places]
+  claim terminates
 
   if @seen.has(from) { fail Repeated { from } }
 
   to = @items
-  @items += 1
+  @items = one_more(@items)
   if from == to { @unmoved += 1 }
   if @previous is some(before) and before + 1 == from { @still_adjacent += 1 }
   @previous = from
@@ -69,4 +92,28 @@ pub fn Meter.neighbors_kept(self) -> F64 {
 pub fn Meter.mean_distance(self) -> F64 {
   if @items == 0 { return 0.0 }
   F64(@total_distance) / F64(@items)
+}
+
+// The claims are written in these terms, which are never compiled. An order has each item's place
+// in the input, at the index of its place in the output.
+
+pub spec fn Meter.recorded(self) -> [Int] { @seen.added }
+
+spec fn unmoved_in(order: [Int]) -> Int {
+  range_list(0, order.size).count(to => order.get(to) == to)
+}
+
+spec fn adjacent_in(order: [Int]) -> Int {
+  range_list(0, order.size)
+    .count(to => order.get(to - 1) is some(before) and order.get(to) == before + 1)
+}
+
+spec fn swapped_in(order: [Int]) -> Int {
+  from = order.last() else return 0
+  sooner = order[..order.size - 1]
+  swapped_in(sooner) + sooner.count(other => other > from)
+}
+
+spec fn distance_in(order: [Int]) -> Int {
+  range_list(0, order.size).sum(to => ((order.get(to) else 0) - to).abs())
 }

@@ -49,6 +49,33 @@ fn expect_plain_count(order: [Size]) {
   expect meter.total_distance == places.sum(to => (order[to] - to).abs())
   expect meter.farthest_earlier == max(0, places.map(to => order[to] - to).max() else 0)
   expect meter.farthest_later == max(0, places.map(to => to - order[to]).max() else 0)
+  if order.size < 2 { return }
+
+  pairs = places.sum()
+  kept_pairs = places.sum(to => order[..to].count(other => other < order[to]))
+  expect (meter.pairs_in_order() - F64(kept_pairs) / F64(pairs)).abs() < 1e-12
+  expect meter.neighbors_kept() == F64(meter.still_adjacent) / F64(places.count(to => to > 0))
+  expect meter.mean_distance() == F64(meter.total_distance) / F64(order.size)
+}
+
+test "the shares are right for the shortest streams" {
+  expect measured([5]).mean_distance() == 5.0
+  meter = measured([1, 0])
+  expect meter.pairs_in_order() == 0.0 and meter.neighbors_kept() == 0.0
+}
+
+// No test has time to record this many, so it sets the counts.
+test "the shares are right when there are more pairs than an Int can count" {
+  items = 1 << 40
+  meter = Meter {
+    items,
+    still_adjacent: items / 8,
+    swapped_pairs: i128(items) * (items - 1) / 8,
+    total_distance: i128(items) * (1 << 30),
+  }
+
+  expect meter.pairs_in_order() == 0.75 and meter.mean_distance() == F64(1 << 30)
+  expect (meter.neighbors_kept() - 0.125).abs() < 1e-12
 }
 
 type Nearby = Int where 0 <= it < 12
