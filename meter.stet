@@ -40,6 +40,8 @@ pub type Meter {
   }
   claim @farthest_earlier == 0 or any to, from in @seen.added { from - to == @farthest_earlier }
   claim @farthest_later == 0 or any to, from in @seen.added { to - from == @farthest_later }
+  // A run only grows while a place is missing, and that item is late by all that overtook it.
+  claim @seen.longest_run() <= max(@farthest_later, @seen.beyond_gap())
   // So an i128 has room for the totals.
   claim 0 <= @swapped_pairs <= @items * Size.largest()
     and 0 <= @total_distance <= @items * Size.largest()
@@ -98,6 +100,21 @@ pub fn Meter.mean_distance(self) -> F64 {
 // in the input, at the index of its place in the output.
 
 pub spec fn Meter.recorded(self) -> [Int] { @seen.added }
+
+// How many numbers and lists the meter stores, besides its figures.
+pub spec fn Meter.footprint(self) -> Int { @seen.footprint() }
+
+// If no item has come out more than `later` places late, and none that's missing is past that
+// deadline, then `later` limits the meter's memory.
+pub proof fn Meter.memory_is_bounded(self, later: Int) {
+  require @farthest_later <= later, every from in 0..@items - later { @recorded().has(from) }
+
+  claim @footprint() <= 3 * later + 2
+
+  prove not @recorded().has(@seen.first_missing)
+
+  @seen.footprint_is_bounded()
+}
 
 spec fn unmoved_in(order: [Int]) -> Int {
   range_list(0, order.size).count(to => order.get(to) == to)

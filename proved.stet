@@ -1,5 +1,5 @@
-// This file is only here for its proof, which puts SPEC.md's rules in terms of what a caller sees.
-import ./leash { Limits, Released, Shuffler }
+// This file is only here for its proofs, which put SPEC.md's rules in terms of what a caller sees.
+import ./leash { Limits, Meter, Released, Shuffler }
 import ./places { out_of_places }
 
 // An item to push, and how many times to pop before pushing it.
@@ -74,4 +74,28 @@ spec fn is_in_step(shuffler: Shuffler<Text>, input: [Step], output: [Released<Te
         and 0 <= out.from < input.size
         and out.item == input[out.from].item
     }
+}
+
+pub type Call = push(Text, Text?) | pop
+
+// Makes any calls on a shuffler, and shows a meter all that comes out. The calls may stop anywhere,
+// so the claims are true at every moment of a stream.
+pub fn measure(calls: [Call], limits: Limits, seed: i128) -> Meter {
+  claim succeeds
+  claim if succeeds { result.footprint() <= 3 * limits.later + 2 }
+
+  var shuffler = Shuffler<Text, Text>.new(limits, seed), meter = Meter()
+  for call in calls {
+    invariant shuffler.limits == limits and meter.recorded() == shuffler.order()
+
+    returned = match call {
+      :push(item, key) => shuffler.push(item, key)
+      :pop => shuffler.pop()
+    }
+
+    if returned is some(released) { meter.record(released.from) }
+  }
+
+  proof meter.memory_is_bounded(limits.later)
+  meter
 }

@@ -6,7 +6,7 @@
 
 pub type Seen {
   // Every place before first_missing has been seen, and so has each one in `ahead`.
-  first_missing: Size = 0,
+  pub readonly first_missing: Size = 0,
   ahead: Set<Size> = Set(),
   // The places in `ahead` again, as sorted runs. Each run is over twice as long as the next, so
   // there are few to search. A place that has left `ahead` stays here until its run is merged.
@@ -21,15 +21,21 @@ pub type Seen {
   }
   claim every place in @ahead { place > @first_missing }
   claim every run in @runs { run.is_sorted() }
+  claim are_halving(@runs)
   // From the first gap on, the runs have the same places as were added.
   claim every low: Int {
     if low >= @first_missing {
       @runs.sum(run => run.count(place => place >= low)) == @added.count(place => place >= low)
     }
   }
+  claim every low: Int {
+    if low >= @first_missing {
+      @ahead.keys().count(place => place >= low) == @added.count(place => place >= low)
+    }
+  }
 
 pub fn Seen.new() -> Seen {
-  claim result.added.size == 0
+  claim result.added.size == 0 and result.longest_run() == 0
 
   Seen {}
 }
@@ -71,17 +77,27 @@ pub fn Seen.add(edit self, place: Size) {
   proved require not @has(place) and @added.size < Size.largest()
 
   claim @added == old @added + [place]
+  claim place == old @first_missing or @first_missing == old @first_missing
+  claim @longest_run() <= max((old self).longest_run(), @beyond_gap())
   claim never panics
 
   @added = proof_only(@added + [place])
   @ahead.add(place)
   while @ahead.swap_remove(@first_missing) {
     invariant @added.size == @first_missing + @ahead.size and @first_missing >= old @first_missing
+    invariant place == old @first_missing
+      or @first_missing == old @first_missing and not @ahead.has(@first_missing)
     invariant every other: Int {
       @added.has(other) == (0 <= other < @first_missing or @ahead.has(other))
     }
 
     invariant every other in @ahead { other >= @first_missing }
+    invariant every low: Int {
+      if low >= @first_missing {
+        @ahead.keys().count(other => other >= low) == @added.count(other => other >= low)
+      }
+    }
+
     decreases @ahead.size
 
     @first_missing += 1
@@ -90,6 +106,7 @@ pub fn Seen.add(edit self, place: Size) {
   var run: List<Size> = [place]
   while @runs.last() is some(last) and last.size <= 2 * run.size {
     invariant every each in @runs { each.is_sorted() }
+    invariant are_halving(@runs) and (@runs.size == 0 or @runs[0].size <= (old self).longest_run())
     invariant every low: Int {
       if low >= @first_missing {
         @runs.sum(each => each.count(other => other >= low)) + run.count(other => other >= low)
@@ -102,9 +119,42 @@ pub fn Seen.add(edit self, place: Size) {
     run.append(@runs.remove(@runs.size - 1))
   }
 
+  prove @ahead.keys().count(other => other >= @first_missing) == @ahead.size
+  prove @runs.sum(each => each.count(other => other >= @first_missing)) >= 0
+  prove run.count(other => other >= @first_missing) <= @ahead.size
   run.retain(other => other >= @first_missing)
+  prove run.size <= @ahead.size
   run.sort()
   @runs.push(run)
+}
+
+// How many numbers and lists are stored.
+pub spec fn Seen.footprint(self) -> Int { @ahead.size + @runs.sum(run => run.size + 1) }
+
+// How many places have been seen beyond the first gap.
+pub spec fn Seen.beyond_gap(self) -> Int { @added.size - @first_missing }
+
+pub spec fn Seen.longest_run(self) -> Int {
+  if @runs.size == 0 { 0 } else { @runs[0].size }
+}
+
+spec fn are_halving(runs: [List<Size>]) -> Bool {
+  every at in 1..runs.size { runs[at - 1].size > 2 * runs[at].size }
+}
+
+pub proof fn Seen.footprint_is_bounded(self) {
+  claim @footprint() <= @beyond_gap() + 2 * @longest_run() + 2
+
+  if @runs.size > 0 { halving_runs_add_up(@runs) }
+}
+
+proof fn halving_runs_add_up(runs: [List<Size>]) {
+  require runs.size > 0, are_halving(runs)
+  decreases runs.size
+
+  claim runs.sum(run => run.size + 1) <= 2 * (runs[0].size + 1)
+
+  if runs.size > 1 { halving_runs_add_up(runs[1..]) }
 }
 
 proof fn count_from_partition(run: [Size], low: Size) {
