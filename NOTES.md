@@ -8,6 +8,10 @@
 - **Which measure of surviving order is meant?** SPEC.md names none. We give the usual one, the share
   of pairs that are still in order. That tends to 100% on a long stream, however well it's mixed, so
   we also give measures that don't depend on the stream's length.
+- **Should a large `earlier` with a small `later` mix better than it does?** SPEC.md asks for "a random
+  eligible one", which we read as an even pick. With those limits, that sends a few items far ahead and
+  leaves the rest in order. Favoring older items would mix better, but would change the order that a
+  seed gives. We keep the even pick, and README.md warns against such limits.
 
 ## Rules that must always hold
 1. Every item that I put in comes out exactly once.

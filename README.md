@@ -45,10 +45,26 @@ Before each release, the shuffler looks ahead. If the oldest item has reached it
 Otherwise any pick leaves time for all the others, and it picks evenly among the items that aren't
 waiting behind an older one with the same key.
 
-**Choosing limits.** `earlier` sets how well the stream is mixed, and is also the size of the buffer.
-`later` cuts off the unlucky items' wait. Without keys, about 20% of the items come out right at their
-deadline if the two are equal, and under 1% if `later` is four times `earlier`. If either is 0, nothing
-can move.
+**Choosing limits.** It takes both limits to mix a stream. Set `later` to the longest delay that you
+can accept, and `earlier`, which is also the size of the buffer, to between a quarter and a half of
+that. If either is 0, nothing can move.
+
+**Don't set `earlier` above `later`,** since that keeps more neighbors together, and not fewer. A few
+items jump far ahead, and the rest wait until their deadlines and leave in their original order.
+Here are 200,000 items without keys:
+
+| `earlier` | `later` | Neighbors kept | Left at their deadline | Mean distance |
+|-:|-:|-:|-:|-:|
+| 25 | 100 | 2% | 1% | 19 |
+| 50 | 100 | 1% | 6% | 35 |
+| 100 | 100 | 5% | 21% | 62 |
+| 1,000 | 100 | 68% | 82% | 166 |
+| 1,000 | 10 | 96% | 98% | 20 |
+| 1,000 | 4,000 | 0% | 1% | 730 |
+| 1 | 4 | 35% | 3% | 1 |
+
+Small limits mix less, even in the right proportion, and keys restrict the mixing further. To see
+what your own limits and keys do, use the meter.
 
 ## The meter
 Pass each released item's `from` to `record`, starting with the first, and read the figures at any
