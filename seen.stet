@@ -28,6 +28,7 @@ pub type Seen {
       @runs.sum(run => run.count(place => place >= low)) == @added.count(place => place >= low)
     }
   }
+  // So does `ahead`, which is why a new run can't be longer than it.
   claim every low: Int {
     if low >= @first_missing {
       @ahead.keys().count(place => place >= low) == @added.count(place => place >= low)
@@ -52,24 +53,9 @@ pub fn Seen.count_above(self, place: Size) -> Size {
   claim result == @added.count(other => other > place)
   claim never panics
 
-  prove every run in @runs {
-    run.size - run.partition_point(other => other < place) == run.count(other => other >= place)
-  } by {
-    count_from_partition(run, place)
-  }
-
-  prove @added.count(other => other >= place) == @added.count(other => other > place)
+  proof @searches_add_up(place)
   count = @runs.sum(run => i128(run.size - run.partition_point(other => other < place)))
-  prove count == @runs.sum(run => run.count(other => other >= place)) by {
-    sum_same(
-      @runs,
-      run => run.size - run.partition_point(other => other < place),
-      run => run.count(other => other >= place),
-    )
-  }
-
-  prove @runs.sum(run => run.count(other => other >= place))
-    == @added.count(other => other >= place)
+  prove count == @added.count(other => other > place) and 0 <= count <= @added.size
   Size.of(count) else panic("no place is in the runs twice")
 }
 
@@ -119,11 +105,12 @@ pub fn Seen.add(edit self, place: Size) {
     run.append(@runs.remove(@runs.size - 1))
   }
 
-  prove @ahead.keys().count(other => other >= @first_missing) == @ahead.size
-  prove @runs.sum(each => each.count(other => other >= @first_missing)) >= 0
-  prove run.count(other => other >= @first_missing) <= @ahead.size
   run.retain(other => other >= @first_missing)
-  prove run.size <= @ahead.size
+  prove run.size <= @ahead.size by {
+    prove @ahead.keys().count(other => other >= @first_missing) == @ahead.size
+    prove @runs.sum(each => each.count(other => other >= @first_missing)) >= 0
+  }
+
   run.sort()
   @runs.push(run)
 }
@@ -157,6 +144,29 @@ proof fn halving_runs_add_up(runs: [List<Size>]) {
   if runs.size > 1 { halving_runs_add_up(runs[1..]) }
 }
 
+proof fn Seen.searches_add_up(self, place: Size) {
+  require not @has(place)
+
+  claim @runs.sum(run => run.size - run.partition_point(other => other < place))
+    == @added.count(other => other > place)
+
+  prove every run in @runs {
+    run.size - run.partition_point(other => other < place) == run.count(other => other >= place)
+  } by {
+    count_from_partition(run, place)
+  }
+
+  prove @added.count(other => other >= place) == @added.count(other => other > place)
+
+  sum_same(
+    @runs,
+    run => run.size - run.partition_point(other => other < place),
+    run => run.count(other => other >= place),
+  )
+  prove @runs.sum(run => run.count(other => other >= place))
+    == @added.count(other => other >= place)
+}
+
 proof fn count_from_partition(run: [Size], low: Size) {
   require run.is_sorted()
 
@@ -164,5 +174,4 @@ proof fn count_from_partition(run: [Size], low: Size) {
 
   at = run.partition_point(other => other < low)
   prove run[..at].count(other => other >= low) == 0
-  prove run[at..].count(other => other >= low) == run.size - at
 }
