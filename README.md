@@ -97,17 +97,36 @@ For any limits, seed and keys, and any mix of pushes and pops (proved.stet):
 - Every item comes out exactly once, if you pop until nothing is left.
 - It comes out within its limits.
 - Items that share a key come out in the order that they went in.
+- A meter that's given each released item, from the first, never fails, and never stores more than
+  3 × `later` + 2 entries.
 
-And of each call:
-- No pick leaves another item unable to meet its limit. The look-ahead calls an item due exactly when
-  waiting would make it late.
-- Between calls, the shuffler holds at most `earlier` items, and only remembers their keys.
+Of each push and pop (leash.stet):
+- No pick leaves another item unable to meet its limit.
+- No item is kept out of the draw without need. If several pushed items could come out next without
+  breaking a rule, each is in the draw once, and the generator's next number picks among them.
+- Between calls, the shuffler holds at most `earlier` items, and remembers no keys but theirs.
 - `pop` releases an item whenever one is held, so keys can't stall the stream.
+- The call ends, and doesn't panic before the stream has had 2^56 items.
 
-The code is generic, and the proofs are checked for items and keys of Int and of Text.
+Of a meter, whatever order it's shown (meter.stet):
+- The five exact counts and the two longest moves are true of that order.
+- `record` fails exactly when the place is a repeat, and then changes nothing. It ends, and doesn't
+  panic before it has had 2^56 items.
 
-**Only tested:** that the picks are even when nothing is due; that every allowed order can come out,
-for streams of five items; that a seed repeats its order; the meter's figures, against a plain count;
-and the meter's memory.
+**Where the proofs stop.** They assume that memory doesn't run out, and that Stet's collections and
+its `random` package keep their own claims. They don't say that the generator's numbers are even. The
+bounds on memory count entries in the collections that are there today, and not bytes. The shuffler is
+generic, and its proofs are checked for items and keys of Int and of Text.
 
-**Checked at run time:** a limit or a recorded place that's negative causes a panic.
+**Only tested:**
+- Picks are even when nothing is due, in buffers of up to 300.
+- Every allowed order can come out, for streams of five items.
+- A seed repeats its order.
+- `pairs_in_order`, `neighbors_kept` and `mean_distance` agree with a plain count.
+- Six million short texts go through a shuffler and a meter in 1 MiB, with limits of 1,000 and 4,000.
+- The table and the advice under "Choosing limits" are true, for one seed.
+
+The speeds above were measured by hand, and nothing checks them.
+
+**Checked at run time:** a limit or a recorded place that's negative causes a panic. So does pushing
+or recording more than 2^56 items, which would take over 20 years at 100 million a second.
