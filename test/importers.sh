@@ -1,0 +1,22 @@
+#!/bin/sh
+# Adds this package to a new project as README.md says, and releases a program there. The programs in
+# this folder can't show that this works, since Stet checks a project's own code differently.
+set -eu
+
+package=$PWD
+scratch=$(mktemp -d)
+trap 'rm -rf "$scratch"' EXIT
+
+# Releases and runs the program on standard input, in a project with the name that's given.
+release() (
+  stet new "$scratch/$1" tool empty </dev/null >/dev/null
+  cd "$scratch/$1"
+  cat >src/main.stet
+  stet add "$package" local/leash
+  # A user's machine has none of our proofs in its cache.
+  stet release --fresh
+  out/main
+)
+
+awk '/^```/ { inside = ($0 == "```stet"); next } inside' README.md | release readme >"$scratch/printed"
+test "$(grep -c ' -> [0-5]: .* signs ' "$scratch/printed")" -eq 6
