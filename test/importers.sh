@@ -20,3 +20,6 @@ release() (
 
 awk '/^```/ { inside = ($0 == "```stet"); next } inside' README.md | release readme >"$scratch/printed"
 test "$(grep -c ' -> [0-5]: .* signs ' "$scratch/printed")" -eq 6
+
+sed 's|^import leash|import local/leash|' test/importers/parcels.stet | release parcels >"$scratch/printed"
+test "$(cat "$scratch/printed")" = "100 parcels delivered"
