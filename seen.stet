@@ -150,6 +150,10 @@ proof fn Seen.searches_add_up(self, place: Size) {
   claim @runs.sum(run => run.size - run.partition_point(other => other < place))
     == @added.count(other => other > place)
 
+  // This has to come first. After the other steps, an importer's search doesn't find its proof.
+  prove @runs.sum(run => run.count(other => other >= place))
+    == @added.count(other => other >= place)
+
   prove every run in @runs {
     run.size - run.partition_point(other => other < place) == run.count(other => other >= place)
   } by {
@@ -163,8 +167,6 @@ proof fn Seen.searches_add_up(self, place: Size) {
     run => run.size - run.partition_point(other => other < place),
     run => run.count(other => other >= place),
   )
-  prove @runs.sum(run => run.count(other => other >= place))
-    == @added.count(other => other >= place)
 }
 
 proof fn count_from_partition(run: [Size], low: Size) {
