@@ -3,8 +3,6 @@
 
 pub module
 
-must only panic explicitly
-
 import random
 import ./buffer { Buffer }
 import ./meter

@@ -1,4 +1,9 @@
 // This file is only here for its proofs, which put SPEC.md's rules in terms of what a caller sees.
+
+// This covers the whole package. In leash.stet, it would stop importers from releasing, since their
+// builds check the generic code again without the claims that rule its guards out.
+must only panic explicitly
+
 import ./leash { Limits, Meter, Released, Shuffler }
 import ./places { out_of_places }
 
