@@ -78,7 +78,7 @@ pub type Buffer<Item: Owned, K: Key + Copy + Owned> {
     if entry.key is some(key) { @newest.has(key) }
   }
 
-pub fn Buffer.new() -> Buffer<Item, K> {
+internal fn Buffer.new() -> Buffer<Item, K> {
   Buffer {
     arrived: 0,
     held: Map(),
@@ -89,9 +89,9 @@ pub fn Buffer.new() -> Buffer<Item, K> {
   }
 }
 
-pub fn Buffer.departed(self) -> Int { @arrived - @held.size }
+internal fn Buffer.departed(self) -> Int { @arrived - @held.size }
 
-pub fn Buffer.add(edit self, take item: Item, take key: K?) {
+internal fn Buffer.add(edit self, take item: Item, take key: K?) {
   claim identical(@arrivals, old @arrivals + [Arrival { item: old item, key: old key }])
   claim @departures == old @departures
   claim every position: Int {
@@ -112,7 +112,7 @@ pub fn Buffer.add(edit self, take item: Item, take key: K?) {
   @arrived = one_more(@arrived)
 }
 
-pub fn Buffer.remove(edit self, position: Int) -> Item {
+internal fn Buffer.remove(edit self, position: Int) -> Item {
   proved require @ready.has(position)
 
   claim identical(@arrivals, old @arrivals)
@@ -142,7 +142,7 @@ spec fn share_key<Item, K: Equal>(arrivals: [Arrival<Item, K>], a: Int, b: Int) 
 
 // Keys can't bring the stream to a halt. Each item that isn't ready is behind an older one, and
 // following those back ends at one that is.
-pub proof fn Buffer.something_is_ready(self, position: Int) {
+internal proof fn Buffer.something_is_ready(self, position: Int) {
   require @held.has(position)
   decreases position
 

@@ -35,19 +35,19 @@ pub type Seen {
     }
   }
 
-pub fn Seen.new() -> Seen {
+internal fn Seen.new() -> Seen {
   claim result.added.size == 0 and result.longest_run() == 0
 
   Seen {}
 }
 
-pub fn Seen.has(self, place: Size) -> Bool {
+internal fn Seen.has(self, place: Size) -> Bool {
   claim result == @added.has(place)
 
   place < @first_missing or @ahead.has(place)
 }
 
-pub fn Seen.count_above(self, place: Size) -> Size {
+internal fn Seen.count_above(self, place: Size) -> Size {
   proved require not @has(place)
 
   claim result == @added.count(other => other > place)
@@ -59,7 +59,7 @@ pub fn Seen.count_above(self, place: Size) -> Size {
   Size.of(count) else panic("no place is in the runs twice")
 }
 
-pub fn Seen.add(edit self, place: Size) {
+internal fn Seen.add(edit self, place: Size) {
   proved require not @has(place) and @added.size < Size.largest()
 
   claim @added == old @added + [place]
@@ -116,12 +116,12 @@ pub fn Seen.add(edit self, place: Size) {
 }
 
 // How many numbers and lists are stored.
-pub spec fn Seen.footprint(self) -> Int { @ahead.size + @runs.sum(run => run.size + 1) }
+internal spec fn Seen.footprint(self) -> Int { @ahead.size + @runs.sum(run => run.size + 1) }
 
 // How many places have been seen beyond the first gap.
-pub spec fn Seen.beyond_gap(self) -> Int { @added.size - @first_missing }
+internal spec fn Seen.beyond_gap(self) -> Int { @added.size - @first_missing }
 
-pub spec fn Seen.longest_run(self) -> Int {
+internal spec fn Seen.longest_run(self) -> Int {
   if @runs.size == 0 { 0 } else { @runs[0].size }
 }
 
@@ -129,7 +129,7 @@ spec fn are_halving(runs: [List<Size>]) -> Bool {
   every at in 1..runs.size { runs[at - 1].size > 2 * runs[at].size }
 }
 
-pub proof fn Seen.footprint_is_bounded(self) {
+internal proof fn Seen.footprint_is_bounded(self) {
   claim @footprint() <= @beyond_gap() + 2 * @longest_run() + 2
 
   if @runs.size > 0 { halving_runs_add_up(@runs) }
