@@ -104,6 +104,7 @@ Of each push and pop (leash.stet):
 - No pick leaves another item unable to meet its limit.
 - No item is kept out of the draw without need. If several pushed items could come out next without
   breaking a rule, each is in the draw once, and the generator's next number picks among them.
+- The generator starts from the seed, and nothing but a draw changes it.
 - Between calls, the shuffler holds at most `earlier` items, and remembers no keys but theirs.
 - `pop` releases an item whenever one is held, so keys can't stall the stream.
 - The call ends, and doesn't panic before the stream has had 2^56 items.
@@ -120,7 +121,7 @@ generic, and its proofs are checked for items and keys of Int and of Text.
 
 **Only tested:**
 - Picks are even when nothing is due, in buffers of up to 300.
-- Every allowed order can come out, for streams of five items.
+- Every allowed order can come out, for streams of five items, and for repeated bursts of four.
 - A seed repeats its order.
 - `pairs_in_order`, `neighbors_kept` and `mean_distance` agree with a plain count.
 - Six million short texts go through a shuffler and a meter in 1 MiB, with limits of 1,000 and 4,000.

@@ -36,6 +36,7 @@ pub type Shuffler<Item: Owned, K: Key + Copy + Owned = Text> {
 // The same seed, limits and calls always give the same order.
 pub fn Shuffler.new(limits: Limits, seed: i128) -> Shuffler<Item, K> {
   claim result.limits == limits and result.pushed().size == 0 and result.order().size == 0
+  claim result.generator() == random.new(seed)
 
   Shuffler { limits, buffer: Buffer(), rng: random.new(seed) }
 }
@@ -56,6 +57,7 @@ pub fn Shuffler.push(edit self, take item: Item, take key: K? = none) -> Release
   claim (result is none) == ((old self).held() < @limits.earlier)
   claim @has_released(result, (old self).order())
   claim if result is some(released) { @drew_fairly(released.from, old self) }
+  claim if result is none { @generator() == (old self).generator() }
   claim never panics except [out_of_places]
   claim terminates
 
@@ -71,6 +73,7 @@ pub fn Shuffler.pop(edit self) -> Released<Item>? {
   claim (result is none) == ((old self).held() == 0)
   claim @has_released(result, (old self).order())
   claim if result is some(released) { @drew_fairly(released.from, old self) }
+  claim if result is none { @generator() == (old self).generator() }
   claim never panics
   claim terminates
 
@@ -102,6 +105,14 @@ fn release<Item: Owned, K: Key + Copy + Owned>(
   )
 
   proof buffer.something_is_ready(buffer.held.key_at(0))
+  prove every position: Int {
+    if is_eligible(position, buffer.arrivals, buffer.departures, limits) {
+      buffer.ready.keys().has(position)
+    }
+  } by {
+    eligible_is_ready(buffer, limits, position)
+  }
+
   to = buffer.departed()
   from = due_item(buffer, limits) else buffer.ready.key_at(rng.below(buffer.ready.size))
   Released { item: buffer.remove(from), from, to }
@@ -137,6 +148,9 @@ pub spec fn Shuffler.pushed(self) -> [Arrival<Item, K>] { @buffer.arrivals }
 // For each item that has come out, its place in the input.
 pub spec fn Shuffler.order(self) -> [Int] { @buffer.departures }
 
+// The state of the random numbers. It starts from the seed, and only a draw changes it.
+pub spec fn Shuffler.generator(self) -> random.Rng { @rng }
+
 // Whether the output has grown by just what a call returned, with the right item and places.
 pub spec fn Shuffler.has_released(self, returned: Released<Item>?, before: [Int]) -> Bool {
   released = returned else return @order() == before
@@ -156,8 +170,8 @@ pub spec fn Shuffler.drew_fairly(self, from: Int, before: Shuffler<Item, K>) -> 
   is_fair_draw(from, entrants, @pushed(), before.order(), @limits, before.rng, @rng)
 }
 
-// Either the winner was the only eligible item, or else the entrants were all of the eligible ones,
-// once each, and the generator's next number chose among them.
+// Either the winner was the only eligible item and the generator was left alone, or else the
+// entrants were all of the eligible ones, once each, and the generator's next number chose.
 spec fn is_fair_draw<Item, K: Equal>(
   winner: Int,
   entrants: [Int],
@@ -167,7 +181,8 @@ spec fn is_fair_draw<Item, K: Equal>(
   rng_before: random.Rng,
   rng_after: random.Rng,
 ) -> Bool {
-  if every from: Int { is_eligible(from, pushed, order, limits) == (from == winner) } {
+  if rng_after == rng_before
+      and every from: Int { is_eligible(from, pushed, order, limits) == (from == winner) } {
     return true
   }
 
@@ -196,6 +211,20 @@ spec fn is_eligible<Item, K: Equal>(
           and (other > from or pushed[from].key is none or pushed[other].key != pushed[from].key)
       }
     }
+}
+
+proof fn eligible_is_ready<Item: Owned, K: Key + Copy + Owned>(
+  buffer: Buffer<Item, K>,
+  limits: Limits,
+  from: Int,
+) {
+  require is_eligible(from, buffer.arrivals, buffer.departures, limits)
+
+  claim buffer.ready.keys().has(from)
+
+  prove buffer.held.has(from)
+  prove every other, _ in buffer.held { not buffer.departures.has(other) }
+  prove buffer.ready.has(from)
 }
 
 // The number that a generator would give, and its state afterward.

@@ -84,6 +84,23 @@ test "the seed decides the order" {
   expect shuffled(no_keys(50), limits, 1) != shuffled(no_keys(50), limits, 2)
 }
 
+test "each burst is shuffled afresh, when the buffer is emptied between them" {
+  limits = Limits { earlier: each(2, 9), later: each(1, 9) }
+  keys: List<Color?> = each(no_keys(4), [:red, none, :red, none])
+  var shuffler = Shuffler<Int, Color>.new(limits, 1), orders = Set<List<Int>>()
+  for _ in 0..1000 {
+    var order = List<Int>()
+    for number, key in keys {
+      if shuffler.push(number, key) is some(released) { order.push(released.item) }
+    }
+
+    while shuffler.pop() is some(released) { order.push(released.item) }
+    orders.add(order)
+  }
+
+  expect orders == Set.of(permutations(keys.size).filter(order => is_allowed(order, keys, limits)))
+}
+
 // Every order of the numbers below `count`.
 fn permutations(count: Size) -> List<List<Int>> {
   var orders: List<List<Int>> = [[]]
