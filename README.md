@@ -47,7 +47,7 @@ waiting behind an older one with the same key.
 
 **Choosing limits.** It takes both limits to mix a stream. Set `later` to the longest delay that you
 can accept, and `earlier`, which is also the size of the buffer, to between a quarter and a half of
-that. If either is 0, nothing can move.
+that. If `later` is under 10, make the two equal instead. If either is 0, nothing can move.
 
 **Don't set `earlier` above `later`,** since that keeps more neighbors together, and not fewer. A few
 items jump far ahead, and the rest wait until their deadlines and leave in their original order.
@@ -62,6 +62,7 @@ Here are 200,000 items without keys:
 | 1,000 | 10 | 96% | 98% | 20 |
 | 1,000 | 4,000 | 0% | 1% | 730 |
 | 1 | 4 | 35% | 3% | 1 |
+| 4 | 4 | 13% | 24% | 3 |
 
 Small limits mix less, even in the right proportion, and keys restrict the mixing further. To see
 what your own limits and keys do, use the meter.

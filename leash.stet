@@ -15,8 +15,9 @@ pub type Repeated = meter.Repeated
 pub type Places = Int where it >= 0
 
 // How many places an item may move each way. If either is 0 then nothing moves, since one item can
-// only gain a place that another loses. To mix well, make `earlier` a quarter to a half of `later`.
-// If it's far above `later`, most items wait until their deadlines and leave in order.
+// only gain a place that another loses. To mix well, make `earlier` a quarter to a half of `later`,
+// or the same if that's under 10. If it's far above `later`, most items wait until their deadlines
+// and leave in order.
 pub data Limits { earlier: Places, later: Places }
 
 // An item, with its places in the input and in the output. Both count from 0.

@@ -193,7 +193,7 @@ fn percent(share: F64) -> Text { "{(100.0 * share).to_fixed(0)}%" }
 test "README.md's table of limits is true" {
   set_time_limit(120s)
   (earlier, later) =
-    each((25, 100), (50, 100), (100, 100), (1000, 100), (1000, 10), (1000, 4000), (1, 4))
+    each((25, 100), (50, 100), (100, 100), (1000, 100), (1000, 10), (1000, 4000), (1, 4), (4, 4))
   found = mixing(200_000, Limits { earlier, later })
   cells = [
     earlier.with_commas(),
@@ -215,4 +215,12 @@ test "README.md's advice on limits holds at other scales" {
   kept =
     [1, 2, 10].map(times => mixing(10_000, Limits { earlier: times * later, later }).neighbors_kept)
   expect kept[0] < kept[1] < kept[2]
+}
+
+test "equal limits mix about as well as any, when `later` is under 10" {
+  later = each(1..10)
+  advised = mixing(5000, Limits { earlier: later, later }).neighbors_kept
+  for earlier in 0..=2 * later {
+    expect advised < mixing(5000, Limits { earlier, later }).neighbors_kept + 0.02
+  }
 }
