@@ -71,6 +71,9 @@ what your own limits and keys do, use the meter.
 Pass each released item's `from` to `record`, starting with the first, and read the figures at any
 time. It can measure any other reordering too. It fails with `Repeated` if it's given a place twice.
 
+**Record every item, even one that you then drop.** A meter can't tell a skipped place from a late one.
+After a skip, its memory grows with every item, and its distances are off.
+
 | Figure | What it says |
 |-|-|
 | `pairs_in_order()` | The share of all pairs that are still in order. It's about 0.5 after a full shuffle, and nears 1 when the stream is much longer than the leash. |
@@ -90,7 +93,7 @@ time. It can measure any other reordering too. It fails with `Repeated` if it's 
     25/25          sguwvzbthciknlfyqexardjomp             45%              0%            9.5
 
 A push or a pop takes a few hash lookups, whatever the limits. In bench/main.stet, that's under 100 ns
-an item with a buffer of 1,000, and about 700 ns with one of 1,000,000. A meter makes it three to five
+an item with a buffer of 1,000, and about 700 ns with one of 1,000,000. A meter makes it three to seven
 times as long, and its memory is at most in proportion to `later`.
 
 ## What's proved
@@ -98,8 +101,8 @@ For any limits, seed and keys, and any mix of pushes and pops (proved.stet):
 - Every item comes out exactly once, if you pop until nothing is left.
 - It comes out within its limits.
 - Items that share a key come out in the order that they went in.
-- A meter that's given each released item, from the first, never fails, and never stores more than
-  3 × `later` + 2 entries.
+- A meter that's given each released item, from the first, never fails, and stores at most
+  3 × `later` + 2 entries between calls.
 
 Of each push and pop (leash.stet):
 - No pick leaves another item unable to meet its limit.
@@ -118,7 +121,9 @@ Of a meter, whatever order it's shown (meter.stet):
 **Where the proofs stop.** They assume that memory doesn't run out, and that Stet's collections and
 its `random` package keep their own claims. They don't say that the generator's numbers are even. The
 bounds on memory count entries in the collections that are there today, and not bytes. The shuffler is
-generic, and its proofs are checked for items and keys of Int and of Text.
+generic. Its rules for a whole stream are proved for items and keys of Text, and those for each call also
+for Int and a few other types. To have them proved for yours, put a claim on your own function that
+calls it, as test/importers/parcels.stet does.
 
 **Only tested:**
 - Picks are even when nothing is due, in buffers of up to 300.
@@ -127,8 +132,11 @@ generic, and its proofs are checked for items and keys of Int and of Text.
 - `pairs_in_order`, `neighbors_kept` and `mean_distance` agree with a plain count.
 - Six million short texts go through a shuffler and a meter in 1 MiB, with limits of 1,000 and 4,000.
 - The table and the advice under "Choosing limits" are true, for one seed.
+- The example above, and a program with types and claims of its own, can each be released from a new
+  project that adds this package.
 
 The speeds above were measured by hand, and nothing checks them.
 
-**Checked at run time:** a limit or a recorded place that's negative causes a panic. So does pushing
-or recording more than 2^56 items, which would take over 20 years at 100 million a second.
+**Checked at run time:** a negative limit causes a panic, as does a recorded place that's negative or
+above 2^56. So does pushing or recording more than 2^56 items, which would take over 20 years at
+100 million a second. For that reason, code under `must not panic` can't call `push` or `record`.
