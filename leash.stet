@@ -222,10 +222,6 @@ proof fn eligible_is_ready<Item: Owned, K: Key + Copy + Owned>(
   require is_eligible(from, buffer.arrivals, buffer.departures, limits)
 
   claim buffer.ready.keys().has(from)
-
-  prove buffer.held.has(from)
-  prove every other, _ in buffer.held { not buffer.departures.has(other) }
-  prove buffer.ready.has(from)
 }
 
 // The number that a generator would give, and its state afterward.
