@@ -12,9 +12,9 @@ release() (
   stet new "$scratch/$1" tool empty </dev/null >/dev/null
   cd "$scratch/$1"
   cat >src/main.stet
-  stet add "$package" local/leash
+  stet add "$package" local/leash >&2
   # A user's machine has none of our proofs in its cache.
-  stet release --fresh
+  stet release --fresh >&2
   out/main
 )
 
