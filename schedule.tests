@@ -1,0 +1,44 @@
+const loose = Window { first: -9, last: 99 }
+
+// The items that many draws give.
+fn Schedule.picks(self) -> List<Int> {
+  var rng = random.new(1), seen = Set<Int>()
+  for _ in 0..200 { seen.add(@pick(edit rng)) }
+  seen.keys().sorted()
+}
+
+test "an item stays out of the draw until its first place, and holds back its key" {
+  var schedule = Schedule(now: 0)
+  schedule.add(0, loose, ahead: none)
+  schedule.add(1, Window { ..loose, first: 1 }, ahead: none)
+  schedule.add(2, loose, ahead: 1)
+  expect schedule.picks() == [0]
+  schedule.remove(0, follower: none)
+  expect schedule.picks() == [1]
+  schedule.remove(1, follower: 2)
+  expect schedule.picks() == [2]
+}
+
+test "an urgent item hurries the older ones of its key" {
+  var schedule = Schedule(now: 0)
+  schedule.add(0, loose, ahead: none)
+  schedule.add(1, loose, ahead: none)
+  schedule.add(2, Window { ..loose, last: 2 }, ahead: 0)
+  schedule.add(3, loose, ahead: none)
+  expect schedule.picks() == [0, 1, 3]
+  schedule.remove(3, follower: none)
+  expect schedule.picks() == [0]
+  schedule.remove(0, follower: 2)
+  expect schedule.picks() == [2]
+}
+
+test "nothing is kept of an item that has left, however far off its deadline was" {
+  var schedule = Schedule(now: 0)
+  for position in 0..100 {
+    schedule.add(position, Window { first: position, last: 1 << 63 }, ahead: none)
+  }
+
+  for position in 0..100 { schedule.remove(position, follower: none) }
+  expect schedule.entries.is_empty() and schedule.open.is_empty()
+  expect schedule.openings.is_empty() and schedule.deadlines.is_empty()
+}
