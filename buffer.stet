@@ -91,6 +91,9 @@ internal fn Buffer.new() -> Buffer<Item, K> {
 
 internal fn Buffer.departed(self) -> Int { @arrived - @held.size }
 
+// The position of the held item that a new one with this key would queue behind.
+internal fn Buffer.newest_with(self, key: K?) -> Int? { @newest.get(try key) }
+
 internal fn Buffer.add(edit self, take item: Item, take key: K?) {
   claim identical(@arrivals, old @arrivals + [Arrival { item: old item, key: old key }])
   claim @departures == old @departures

@@ -7,6 +7,7 @@ import random
 import ./buffer { Buffer }
 import ./meter
 import ./places { out_of_places }
+import ./schedule { Schedule, Window }
 
 // Measures how much of the original order survives. Give `record` each released item's `from`.
 pub type Meter = meter.Meter
@@ -27,6 +28,9 @@ pub data Released<Item> { item: Item, from: Size, to: Size }
 pub type Shuffler<Item: Owned, K: Key + Copy + Owned = Text> {
   pub readonly limits: Limits,
   buffer: Buffer<Item, K>,
+  // There's none until an item has a limit that's tighter than the stream's. Until then, looking
+  // ahead is far simpler, and callers rely on the order that it gives for each seed.
+  schedule: Schedule?,
   rng: random.Rng,
 }
   // Memory is bounded.
@@ -39,7 +43,7 @@ pub fn Shuffler.new(limits: Limits, seed: i128) -> Shuffler<Item, K> {
   claim result.limits == limits and result.pushed().size == 0 and result.order().size == 0
   claim result.generator() == random.new(seed)
 
-  Shuffler { limits, buffer: Buffer(), rng: random.new(seed) }
+  Shuffler { limits, buffer: Buffer(), schedule: none, rng: random.new(seed) }
 }
 
 // The number of items that have been pushed and haven't come out.
@@ -51,8 +55,14 @@ pub fn Shuffler.held(self) -> Size {
 
 // Takes the stream's next item. The first `limits.earlier` items fill the buffer, and after that
 // each push releases one. Items that are given the same key come out in the order that they went
-// in.
-pub fn Shuffler.push(edit self, take item: Item, take key: K? = none) -> Released<Item>? {
+// in. `earlier` and `later` are the item's own limits, and the stream's apply as well.
+pub fn Shuffler.push(
+  edit self,
+  take item: Item,
+  take key: K? = none,
+  earlier: Places? = none,
+  later: Places? = none,
+) -> Released<Item>? {
   claim @limits == old @limits
     and identical(@pushed(), (old self).pushed() + [Arrival { item: old item, key: old key }])
   claim (result is none) == ((old self).held() < @limits.earlier)
@@ -62,9 +72,15 @@ pub fn Shuffler.push(edit self, take item: Item, take key: K? = none) -> Release
   claim never panics except [out_of_places]
   claim terminates
 
+  own = Limits { earlier: tighter(earlier, @limits.earlier), later: tighter(later, @limits.later) }
+  if @schedule is none and own != @limits { @schedule = schedule_for(@buffer, @limits) }
+  if edit @schedule is some(schedule) {
+    schedule.add(@buffer.arrived, window_at(@buffer.arrived, own), @buffer.newest_with(key))
+  }
+
   @buffer.add(item, key)
   if @buffer.held.size <= @limits.earlier { return none }
-  release(edit @buffer, @limits, edit @rng)
+  release(edit @buffer, edit @schedule, @limits, edit @rng)
 }
 
 // Releases an item without taking one, or returns none if the buffer is empty. Call it until then
@@ -79,12 +95,34 @@ pub fn Shuffler.pop(edit self) -> Released<Item>? {
   claim terminates
 
   if @buffer.held.is_empty() { return none }
-  release(edit @buffer, @limits, edit @rng)
+  release(edit @buffer, edit @schedule, @limits, edit @rng)
 }
 
-// No pick can be too early, because the buffer only has items that may take the next place.
+fn tighter(own: Places?, stream: Places) -> Places { min(own else stream, stream) }
+
+fn window_at(position: Int, limits: Limits) -> Window {
+  Window { first: position - limits.earlier, last: i128(position) + limits.later }
+}
+
+// Schedules the items that are already held, which all have the stream's limits.
+fn schedule_for<Item: Owned, K: Key + Copy + Owned>(
+  buffer: Buffer<Item, K>,
+  limits: Limits,
+) -> Schedule {
+  var schedule = Schedule(now: buffer.departed()), ahead = Map<Int, Int>()
+  for position in buffer.held.keys().sorted() {
+    schedule.add(position, window_at(position, limits), ahead.get(position))
+    if buffer.held[position].follower is some(follower) { ahead[follower] = position }
+  }
+
+  schedule
+}
+
+// Without a schedule, no pick can be too early, because the buffer only has items that may take the
+// next place.
 fn release<Item: Owned, K: Key + Copy + Owned>(
   edit buffer: Buffer<Item, K>,
+  edit schedule: Schedule?,
   limits: Limits,
   edit rng: random.Rng,
 ) -> Released<Item> {
@@ -115,7 +153,14 @@ fn release<Item: Owned, K: Key + Copy + Owned>(
   }
 
   to = buffer.departed()
-  from = due_item(buffer, limits) else buffer.ready.key_at(rng.below(buffer.ready.size))
+  from = if edit schedule is some(scheduled) {
+    picked = scheduled.pick(edit rng)
+    scheduled.remove(picked, buffer.held[picked].follower)
+    picked
+  } else {
+    due_item(buffer, limits) else buffer.ready.key_at(rng.below(buffer.ready.size))
+  }
+
   Released { item: buffer.remove(from), from, to }
 }
 
