@@ -169,6 +169,103 @@ test "a pop from a large buffer may pick the front of any key's queue" {
   expect wins.all((_, count) => 16 <= count <= 64)
 }
 
+data Pushed { key: Color?, earlier: Small?, later: Small? }
+
+// A held item, for the slow model below.
+data Waiting { from: Int, item: Pushed }
+
+// Whether a held item could take a place, with some order of the others taking the places after it.
+// It tries every order, and knows nothing of deadlines or of hurrying.
+fn could_go(next: Waiting, to: Int, held: [Waiting], limits: Limits) -> Bool {
+  (earlier, later) = (next.from - to, to - next.from)
+  if earlier > limits.earlier or later > limits.later { return false }
+  if next.item.earlier is some(limit) and earlier > limit { return false }
+  if next.item.later is some(limit) and later > limit { return false }
+
+  rest = held.filter(other => other.from != next.from)
+  if next.item.key is some(key)
+      and rest.any(other => other.item.key == key and other.from < next.from) {
+    return false
+  }
+
+  rest.is_empty() or rest.any(other => could_go(other, to + 1, rest, limits))
+}
+
+// Pushes the item, or pops if there's none.
+fn make_call(edit shuffler: Shuffler<Int, Color>, item: Pushed?, number: Int) -> Released<Int>? {
+  pushed = item else return shuffler.pop()
+  shuffler.push(number, pushed.key, pushed.earlier, pushed.later)
+}
+
+// Makes each call with many generators, and compares what can come out with the model.
+fn expect_exact_draws(limits: Limits, calls: [Pushed?], seed: Int) {
+  var shuffler = Shuffler<Int, Color>.new(limits, seed), held = List<Waiting>(), from = 0, to = 0
+  for call in calls + List.filled_by(limits.earlier, _ => none) {
+    if call is some(item) { held.push(Waiting { from, item }) }
+
+    var picks = Set<Int>()
+
+    // Between them, these generators start with every roll of a die that has up to seven sides.
+    for other_seed in 0..60 {
+      var trial = Shuffler { ..shuffler, rng: random.new(other_seed) }
+      if make_call(edit trial, call, from) is some(released) { picks.add(released.item) }
+    }
+
+    returned = make_call(edit shuffler, call, from)
+    expect (returned is not none) == (held.size > if call is none { 0 } else { limits.earlier })
+    if call is not none { from += 1 }
+    released = returned else continue
+    expect picks
+      == Set.of(held.filter(next => could_go(next, to, held, limits)).map(next => next.from))
+    expect picks.has(released.item) and released.from == released.item and released.to == to
+    held.retain(other => other.from != released.from)
+    to += 1
+  }
+
+  expect held.is_empty()
+}
+
+test "with items' own limits, each draw is among exactly those that could go" (
+  earlier: Small,
+  later: Small,
+  seed: Int,
+  calls: List<Pushed?>,
+) {
+  expect_exact_draws(Limits { earlier, later }, calls, seed)
+}
+
+test "the draws stay exact on a longer stream, whenever the first tight limit comes" {
+  limits = Limits { earlier: each(2, 6), later: each(3, 8, Int.max_value()) }
+  first_tight = each(0, 3, 40)
+  var rng = random.new(first_tight)
+  calls = List<Pushed?>.filled_by(200, at => {
+    if rng.below(8) == 0 { return none }
+    key = Color.from_name(["red", "red", "green", "", ""][rng.below(5)])
+    if at < first_tight { return Pushed { key, earlier: none, later: none } }
+    Pushed { key, earlier: Small.of(rng.below(12)), later: Small.of(rng.below(12)) }
+  })
+
+  expect_exact_draws(limits, calls, 1)
+}
+
+test "picks are even among a large group that has no place to spare" {
+  var wins = Map<Int, Int>()
+  for seed in 0..1000 {
+    // The first 50 are all due by place 49, and each odd one is behind the one before it.
+    var shuffler = Shuffler<Int, Int>.new(Limits { earlier: 60, later: 100 }, seed)
+    for number in 0..60 {
+      expect shuffler.push(number, number / 2, later: Places.of(49 - number)) is none
+    }
+
+    released = shuffler.pop() else panic("the buffer is full")
+    wins.increment(released.item)
+  }
+
+  // Each count should be 40, with a standard deviation of 6.
+  expect wins.keys().sorted() == List.filled_by(25, i => 2 * i)
+  expect wins.all((_, count) => 16 <= count <= 64)
+}
+
 const readme: [u8] = embed "README.md"
 
 data Mixing { neighbors_kept: F64, at_deadline: F64, mean_distance: F64 }
