@@ -3,6 +3,7 @@
 
 pub module
 
+import hint
 import random
 import ./buffer { Buffer }
 import ./meter
@@ -109,6 +110,7 @@ fn schedule_for<Item: Owned, K: Key + Copy + Owned>(
   buffer: Buffer<Item, K>,
   limits: Limits,
 ) -> Schedule {
+  hint.no_inline()
   var schedule = Schedule(now: buffer.departed()), ahead = Map<Int, Int>()
   for position in buffer.held.keys().sorted() {
     schedule.add(position, window_at(position, limits), ahead.get(position))

@@ -9,7 +9,10 @@
 // by an earlier place, and a deadline can't narrow the pick until the input has reached it. Only
 // then is an item lined up, along with the older ones of its key. That way each is lined up once,
 // in order of deadline, however often it's hurried.
+//
+// The calls aren't inlined, since that slows down the streams that have no schedule.
 
+import hint
 import random
 import sorted { SortedMap }
 import ./lineup { Lineup }
@@ -45,6 +48,7 @@ internal fn Schedule.new(now: Size) -> Schedule {
 
 // Takes the items in order of position. `ahead` is the newest held item with the same key.
 internal fn Schedule.add(edit self, position: Size, window: Window, ahead: Int?) {
+  hint.no_inline()
   @entries[position] = Entry { window, ahead }
   if ahead is none { @reach_front(position) }
 
@@ -68,12 +72,14 @@ fn Schedule.line_up(edit self, due: Int, deadline: Size) {
 
 // Draws evenly among the items that may take the next place.
 internal fn Schedule.pick(self, edit rng: random.Rng) -> Int {
+  hint.no_inline()
   urgent = @lineup.urgent_count(@now) else return @open.key_at(rng.below(@open.size))
   @lineup.open_item(rng.below(urgent))
 }
 
 // Gives the next place to an open item. `follower` is the oldest other held item with its key.
 internal fn Schedule.remove(edit self, position: Int, follower: Int?) {
+  hint.no_inline()
   entry = @entries.swap_remove(position) else panic("an open item is held")
   @open.swap_remove(position)
   _ = @deadlines.remove((entry.window.last, position))
