@@ -92,6 +92,14 @@ After a skip, its memory grows with every item, and its distances are off.
     5/20           ebhijkalcmdfrsnpgtoxvuwyzq             82%             20%            3.8
     25/25          sguwvzbthciknlfyqexardjomp             45%              0%            9.5
 
+It ends with shorter leashes for a few items, which it shows in capitals:
+
+    At 12/25, with limits of their own for the vowels:
+    none           jdkpqlAbfthmyrUgcEvswnxOzI
+    later 1        jAkpqEnbfIhmylUOcrtswdxgzv
+    earlier 0      jdkpqEAbftglyrIwcnvshmxzUO
+    0/0            AdkpEqmbItglyrOwcnvsUjxzhf
+
 A push or a pop takes a few hash lookups, whatever the limits. In bench/main.stet, that's under 100 ns
 an item with a buffer of 1,000, and about 700 ns with one of 1,000,000. A meter makes it three to seven
 times as long, and its memory is at most in proportion to `later`.

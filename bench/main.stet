@@ -1,5 +1,6 @@
-// Times the shuffler on a long stream, with and without keys and a meter.
+// Times the shuffler on a long stream, with and without keys, a meter and items' own limits.
 import leash { Limits, Meter, Shuffler }
+import random
 
 const count = 5_000_000
 
@@ -19,6 +20,26 @@ fn time_stream(limits: Limits, key_count: Int?, is_metered: Bool) -> Int {
   (Clock.monotonic() - start).micros() * 1000 / count
 }
 
+// The same, when one item in `period` has limits that are drawn evenly up to the stream's.
+fn time_own_limits(limits: Limits, period: Int) -> Int {
+  var shuffler = Shuffler<Int>.new(limits, 1), rng = random.new(2)
+  start = Clock.monotonic()
+  for number in 0..count {
+    _ = if number % period == 0 {
+      shuffler.push(
+        number,
+        earlier: rng.between(0, limits.earlier),
+        later: rng.between(0, limits.later),
+      )
+    } else {
+      shuffler.push(number)
+    }
+  }
+
+  while shuffler.pop() is not none {}
+  (Clock.monotonic() - start).micros() * 1000 / count
+}
+
 fn main() {
   for earlier in [10, 1000, 100_000, 1_000_000] {
     limits = Limits { earlier, later: 4 * earlier }
@@ -28,5 +49,8 @@ fn main() {
     Console.print(
       "earlier {earlier}: {plain} ns an item, {keyed} with keys, {metered} with a meter"
     )
+
+    (few, all) = (time_own_limits(limits, period: 100), time_own_limits(limits, period: 1))
+    Console.print("  with own limits: {few} on one item in 100, {all} on every item")
   }
 }

@@ -1,6 +1,6 @@
-// Shows what different leashes do to a stream, and then mixes up a shop's events without putting
-// any one order's events out of sequence.
-import leash { Limits, Meter, Shuffler }
+// Shows what different leashes do to a stream, mixes up a shop's events without putting any one
+// order's events out of sequence, and then gives a few items shorter leashes of their own.
+import leash { Limits, Meter, Places, Shuffler }
 
 const seed = 7
 const alphabet = "abcdefghijklmnopqrstuvwxyz"
@@ -45,6 +45,24 @@ fn show_shop() {
   while shuffler.pop() is some(released) { show_event(released) }
 }
 
+// Shuffles the alphabet on a long leash, with shorter ones for the vowels, which it shows in
+// capitals.
+fn show_vowels(label: Str, earlier: Places?, later: Places?) {
+  var shuffler = Shuffler<Char>.new(Limits { earlier: 12, later: 25 }, seed), line = ""
+  for letter in alphabet.chars {
+    returned = if letter is 'a' | 'e' | 'i' | 'o' | 'u' {
+      shuffler.push(letter.upper_ascii(), earlier: earlier, later: later)
+    } else {
+      shuffler.push(letter)
+    }
+
+    if returned is some(released) { line.push_char(released.item) }
+  }
+
+  while shuffler.pop() is some(released) { line.push_char(released.item) }
+  Console.print("{label.pad_end(13)}  {line}")
+}
+
 fn main() {
   Console.print(
     "earlier/later  {"output".pad_end(26)}  pairs in order  neighbors kept  mean distance"
@@ -55,4 +73,10 @@ fn main() {
 
   Console.print("\nWith each order's name as its key:")
   show_shop()
+
+  Console.print("\nAt 12/25, with limits of their own for the vowels:")
+  show_vowels("none", earlier: none, later: none)
+  show_vowels("later 1", earlier: none, later: 1)
+  show_vowels("earlier 0", earlier: 0, later: none)
+  show_vowels("0/0", earlier: 0, later: 0)
 }

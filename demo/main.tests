@@ -24,5 +24,11 @@ test "the demo prints what README.md shows" {
     2 -> 7  tea shipped
     5 -> 8  jam shipped
 
+    At 12/25, with limits of their own for the vowels:
+    none           jdkpqlAbfthmyrUgcEvswnxOzI
+    later 1        jAkpqEnbfIhmylUOcrtswdxgzv
+    earlier 0      jdkpqEAbftglyrIwcnvshmxzUO
+    0/0            AdkpEqmbItglyrOwcnvsUjxzhf
+
     """
 }
