@@ -1,6 +1,7 @@
 // The proofs count the entries of the collections that they know of. This limits the real bytes, so
 // it would also notice a new field that grows, or a table that keeps the room of what's removed.
 import leash { Limits, Meter, Shuffler }
+import random
 import tasks
 
 const count = 6_000_000
@@ -27,7 +28,26 @@ fn run_stream() -> Int {
   meter.items
 }
 
-fn main() {
-  released = tasks.isolated(limits: tasks.Limits { memory: memory_limit }, () => run_stream())
+// The same, for items with limits of their own. With the largest `later`, many leave long before
+// their deadlines, which have to be forgotten with them.
+fn run_with_own_limits(later: Int) -> Int {
+  var shuffler = Shuffler<Int, Int>.new(Limits { ..limits, later }, 1), rng = random.new(2), out = 0
+  for number in 0..count {
+    key = if number % 2 == 0 { some(number / 8) } else { none }
+    own_later = rng.below(if number % 3 == 0 { later } else { limits.later })
+    if shuffler.push(number, key, rng.below(limits.earlier), own_later) is not none { out += 1 }
+  }
+
+  while shuffler.pop() is not none { out += 1 }
+  out
+}
+
+fn expect_all_out<E: Copy>(run: concurrent fn() -> Int fails E) {
+  released = tasks.isolated(limits: tasks.Limits { memory: memory_limit }, () => run())
   if released != count { panic("{released} items came out, of {count}") }
+}
+
+fn main() {
+  expect_all_out(() => run_stream())
+  for later in [limits.later, Int.max_value()] { expect_all_out(() => run_with_own_limits(later)) }
 }
