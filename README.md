@@ -1,7 +1,7 @@
 # leash
 Shuffles an endless stream in bounded memory. No item moves more places earlier or later than you
-allow, and items that share a key stay in their original order. A meter tells you how much of the
-original order survived.
+allow, for the stream or for that item, and items that share a key stay in their original order. A
+meter tells you how much of the original order survived.
 
 Add it to a Stet project with `stet add DIR local/leash`, where DIR is this folder.
 
@@ -33,7 +33,7 @@ fn main() {
 | Call | What it does |
 |-|-|
 | `Shuffler<Item, K>.new(limits, seed)` | Makes a shuffler. `K` is the type of the keys, and is `Text` if you leave it out. |
-| `push(item, key)` | Takes the next item. The first `earlier` pushes fill the buffer and return none, and each one after that releases an item. |
+| `push(item, key, earlier, later)` | Takes the next item, with a key and limits of its own if you give them. Pushes return none until the buffer holds the stream's `earlier` items, and then each one releases an item. |
 | `pop()` | Releases an item without taking one, or returns none if nothing is held. Use it when the stream ends, or when it goes quiet and you don't want to wait. You can push again afterward. |
 | `held()` | Says how many items are in the buffer. |
 
@@ -41,9 +41,8 @@ A `Released` has the `item`, the place that it came `from` and the place that it
 count from 0. The same seed, limits and calls give the same order. That order can be predicted, so
 don't rely on it to hide anything.
 
-Before each release, the shuffler looks ahead. If the oldest item has reached its deadline, it goes.
-Otherwise any pick leaves time for all the others, and it picks evenly among the items that aren't
-waiting behind an older one with the same key.
+Before each release, the shuffler looks ahead. It picks evenly among exactly those items that could
+come out next, with every held item still able to keep its limits and its key's order.
 
 **Choosing limits.** It takes both limits to mix a stream. Set `later` to the longest delay that you
 can accept, and `earlier`, which is also the size of the buffer, to between a quarter and a half of
@@ -66,6 +65,52 @@ Here are 200,000 items without keys:
 
 Small limits mix less, even in the right proportion, and keys restrict the mixing further. To see
 what your own limits and keys do, use the meter.
+
+## An item's own limits
+To keep a few items close while the rest drift, give them their own `earlier`, `later` or both.
+
+```stet
+import local/leash { Limits, Shuffler }
+
+fn main() {
+  var shuffler = Shuffler<Text>.new(Limits { earlier: 4, later: 12 }, seed: 7), order = List<Text>()
+  for item in ["a", "b", "beat", "c", "d", "MARK", "e", "f", "beat", "g", "h"] {
+    returned = match item {
+      "beat" => shuffler.push(item, later: 1)  // At most one place late.
+      "MARK" => shuffler.push(item, earlier: 0, later: 0)  // Exactly where it went in.
+      else => shuffler.push(item)
+    }
+
+    if returned is some(released) { order.push(released.item) }
+  }
+
+  while shuffler.pop() is some(released) { order.push(released.item) }
+  Console.print(order.join(" "))
+}
+```
+```output
+c b e beat beat MARK a h d g f
+```
+
+- A limit that you leave out is the stream's, and so is one that's larger than the stream's.
+- An item with 0 for both comes out in the place where it went in. Others may pass it either way.
+- No item is turned away, and you can pop or end the stream after any push.
+- An urgent item hurries the older items of its key, and one that can't go yet holds back the younger.
+- Items are released on the same calls as ever. **Limits count places, and not time,** so a heartbeat
+  with `later: 0` can still wait for as many pushes as the buffer holds. Pop if that's too long.
+
+At 1,000/4,000, giving every hundredth item `later: 10` leaves the mean distance above 700, with under
+1% of neighbors kept.
+
+**What it costs.** Nothing changes until an item has a limit that's tighter than the stream's, and
+until then a seed gives the same order as it would with plain items. From that push on, the shuffler
+schedules every item, for as long as it lives:
+- An item takes five to seven times as long if few have limits, and up to eleven times if all do. That
+  grows with the logarithm of the buffer. A million items at 10,000/40,000, each with random limits and
+  half with keys, take under 2 seconds.
+- Those are averages. That first push visits every held item, and now and then a later one does too.
+- The schedule takes about 200 to 500 bytes for each held item, where the buffer takes 85 for an Int.
+  The stream's `earlier` bounds it, whatever the items' limits are.
 
 ## The meter
 Pass each released item's `from` to `record`, starting with the first, and read the figures at any

@@ -18,8 +18,16 @@ release() (
   out/main
 )
 
-awk '/^```/ { inside = ($0 == "```stet"); next } inside' README.md | release readme >"$scratch/printed"
+# Prints one of README.md's fenced blocks, counting from 1.
+block() {
+  awk -v wanted="$1" '/^```/ { fences++; next } fences == 2 * wanted - 1' README.md
+}
+
+block 1 | release readme >"$scratch/printed"
 test "$(grep -c ' -> [0-5]: .* signs ' "$scratch/printed")" -eq 6
+
+block 2 | release own_limits >"$scratch/printed"
+block 3 | cmp - "$scratch/printed"
 
 sed 's|^import leash|import local/leash|' test/importers/parcels.stet | release parcels >"$scratch/printed"
 test "$(cat "$scratch/printed")" = "100 parcels delivered"
