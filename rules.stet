@@ -1,0 +1,266 @@
+// The rules of a shuffle, for claims. None of this is compiled.
+//
+// They're about a stream's history. `terms` has what each pushed item was promised, and `order` has
+// the position of each item that has come out. The others are held.
+
+// The limits that apply to an item. Two items are in the same queue exactly when they share a key.
+pub data Terms { earlier: Int, later: Int, queue: Int } where earlier >= 0 and later >= 0
+
+// Whether an item could come out next without a rule being broken, then or later.
+internal spec fn is_eligible(from: Int, terms: [Terms], order: [Int]) -> Bool {
+  is_held(from, terms, order)
+    and is_on_time(from, order.size, terms)
+    and is_front(from, terms, order)
+    and has_room(terms, order + [from])
+}
+
+internal spec fn is_held(from: Int, terms: [Terms], order: [Int]) -> Bool {
+  0 <= from < terms.size and not order.has(from)
+}
+
+internal spec fn is_on_time(from: Int, to: Int, terms: [Terms]) -> Bool {
+  0 <= from < terms.size and from - terms[from].earlier <= to <= from + terms[from].later
+}
+
+// Whether all of the older items in this one's queue have come out.
+internal spec fn is_front(from: Int, terms: [Terms], order: [Int]) -> Bool {
+  every older in 0..from {
+    if share_queue(older, from, terms) { order.has(older) }
+  }
+}
+
+internal spec fn share_queue(a: Int, b: Int, terms: [Terms]) -> Bool {
+  0 <= a < terms.size and 0 <= b < terms.size and terms[a].queue == terms[b].queue
+}
+
+// Whether there are places enough for the held items that are due by each place. The first that
+// it looks at has already been filled, so none may be due by then.
+internal spec fn has_room(terms: [Terms], order: [Int]) -> Bool {
+  every place in order.size - 1..terms.size {
+    count_due_by(place, terms, order) <= place + 1 - order.size
+  }
+}
+
+internal spec fn count_due_by(place: Int, terms: [Terms], order: [Int]) -> Int {
+  range_list(0, place + 1).count(from => not order.has(from) and is_due_by(from, place, terms))
+}
+
+// Whether an item has to be out by a place, for its own sake or that of one behind it.
+internal spec fn is_due_by(from: Int, place: Int, terms: [Terms]) -> Bool {
+  any other in max(from, 0)..terms.size {
+    share_queue(from, other, terms) and other + terms[other].later <= place
+  }
+}
+
+// No rule has been broken so far.
+internal spec fn is_lawful(terms: [Terms], order: [Int]) -> Bool {
+  order.size <= terms.size
+    and (every to, from in order {
+      is_on_time(from, to, terms) and is_front(from, terms, order[..to])
+    })
+    and every second in 0..order.size {
+      every first in 0..second { order[first] != order[second] }
+    }
+}
+
+// No rule has been broken, and none will have to be.
+internal spec fn is_sound(terms: [Terms], order: [Int]) -> Bool {
+  opaque
+
+  is_lawful(terms, order) and has_room(terms, order)
+}
+
+internal proof fn empty_is_sound() { claim is_sound([], []) }
+
+// No limits are too tight for a new item, since it can wait for its own place.
+internal proof fn push_is_sound(terms: [Terms], order: [Int], next: Terms) {
+  require is_sound(terms, order)
+
+  claim is_sound(terms + [next], order)
+
+  longer = terms + [next]
+  prove is_lawful(longer, order)
+  prove every place in order.size - 1..terms.size {
+    count_due_by(place, longer, order) == count_due_by(place, terms, order)
+  } by {
+    count_same(
+      range_list(0, place + 1),
+      from => not order.has(from) and is_due_by(from, place, longer),
+      from => not order.has(from) and is_due_by(from, place, terms),
+    )
+  }
+
+  count_held(order, longer.size)
+  prove count_due_by(terms.size, longer, order)
+    <= range_list(0, longer.size).count(from => not order.has(from))
+}
+
+internal proof fn release_is_sound(from: Int, terms: [Terms], order: [Int]) {
+  require is_sound(terms, order), is_eligible(from, terms, order)
+
+  claim is_sound(terms, order + [from])
+
+  count_held(order + [from], terms.size)
+  prove every to in 0..=order.size { (order + [from])[..to] == order[..to] }
+  prove is_lawful(terms, order + [from])
+}
+
+proof fn count_held(order: [Int], size: Int) {
+  require size >= 0, every from in order { 0 <= from < size }
+  require every second in 0..order.size {
+    every first in 0..second { order[first] != order[second] }
+  }
+
+  decreases order.size
+
+  claim range_list(0, size).count(from => not order.has(from)) == size - order.size
+
+  if order.last() is some(last) {
+    sooner = order[..order.size - 1]
+    count_held(sooner, size)
+    count_differs_at(
+      range_list(0, size),
+      last,
+      from => not order.has(from),
+      from => not sooner.has(from),
+    )
+  }
+}
+
+internal proof fn count_after_release(from: Int, place: Int, terms: [Terms], order: [Int]) {
+  require is_held(from, terms, order)
+
+  claim count_due_by(place, terms, order + [from])
+    == count_due_by(place, terms, order) - Int(is_due_by(from, place, terms))
+
+  longer = order + [from]
+  if from <= place {
+    count_differs_at(
+      range_list(0, place + 1),
+      from,
+      other => not longer.has(other) and is_due_by(other, place, terms),
+      other => not order.has(other) and is_due_by(other, place, terms),
+    )
+  } else {
+    count_same(
+      range_list(0, place + 1),
+      other => not longer.has(other) and is_due_by(other, place, terms),
+      other => not order.has(other) and is_due_by(other, place, terms),
+    )
+  }
+}
+
+// Whether an item is among those that are due by each place that has none to spare.
+internal spec fn leaves_room(from: Int, terms: [Terms], order: [Int]) -> Bool {
+  every place in order.size..terms.size {
+    is_due_by(from, place, terms) or count_due_by(place, terms, order) <= place - order.size
+  }
+}
+
+// What it takes to be eligible, in a form that's closer to the code.
+internal proof fn eligible_when(from: Int, terms: [Terms], order: [Int]) {
+  require is_sound(terms, order), is_held(from, terms, order)
+
+  claim order.size <= from + terms[from].later
+  claim is_eligible(from, terms, order)
+    == (from - terms[from].earlier <= order.size
+      and is_front(from, terms, order)
+      and leaves_room(from, terms, order))
+
+  prove has_room(terms, order) and order.size <= terms.size
+
+  count_after_release(from, order.size - 1, terms, order)
+  prove not is_due_by(from, order.size - 1, terms)
+  prove share_queue(from, from, terms)
+  prove every place in order.size..terms.size {
+    count_due_by(place, terms, order + [from])
+      == count_due_by(place, terms, order) - Int(is_due_by(from, place, terms))
+  } by {
+    count_after_release(from, place, terms, order)
+  }
+
+  prove has_room(terms, order + [from]) == leaves_room(from, terms, order)
+}
+
+// The stream can't come to a halt.
+internal proof fn something_is_eligible(terms: [Terms], order: [Int]) {
+  require is_sound(terms, order), order.size < terms.size
+
+  claim any from in 0..terms.size { is_eligible(from, terms, order) }
+
+  oldest_urgent_is_eligible(order.size, terms, order)
+}
+
+// Goes on to the first place that has none to spare, or else to the end. Then the oldest of the
+// items that are due by it, or of them all, went in no later than the next place, and so can take
+// it.
+proof fn oldest_urgent_is_eligible(place: Int, terms: [Terms], order: [Int]) {
+  require is_sound(terms, order), order.size <= place <= terms.size, order.size < terms.size
+  require every sooner in order.size..place {
+    count_due_by(sooner, terms, order) <= sooner - order.size
+  }
+
+  decreases terms.size - place
+
+  claim any from in 0..terms.size { is_eligible(from, terms, order) }
+
+  if place == terms.size {
+    count_held(order, terms.size)
+    oldest = first_of(terms.size, from => not order.has(from))
+    eligible_when(oldest, terms, order)
+    prove is_eligible(oldest, terms, order)
+  } else if count_due_by(place, terms, order) <= place - order.size {
+    oldest_urgent_is_eligible(place + 1, terms, order)
+  } else {
+    oldest = first_of(place + 1, from => not order.has(from) and is_due_by(from, place, terms))
+    eligible_when(oldest, terms, order)
+    prove is_front(oldest, terms, order)
+    prove leaves_room(oldest, terms, order)
+    prove is_eligible(oldest, terms, order)
+  }
+}
+
+// The first number below `end` that passes the test, or `end` if none does.
+spec fn first_of(end: Int, passes: fn(Int) -> Bool) -> Int {
+  decreases end
+
+  claim 0 <= result <= max(end, 0) and (result >= end or passes(result))
+  claim every number in 0..result { not passes(number) }
+  claim range_list(0, end).count(passes) <= max(end, 0) - result
+
+  if end <= 0 { return 0 }
+  found = first_of(end - 1, passes)
+  if found < end - 1 or passes(end - 1) { found } else { end }
+}
+
+// When every item has the same `later`, no two are due by the same place. So there's room for them
+// all unless one is already late.
+internal proof fn room_with_one_limit(later: Int, terms: [Terms], order: [Int]) {
+  require every each in terms { each.later == later }
+  require every from in 0..terms.size { order.has(from) or order.size <= from + later }
+
+  claim has_room(terms, order)
+
+  prove every place in order.size - 1..terms.size {
+    count_due_by(place, terms, order) <= place + 1 - order.size
+  } by {
+    count_between(
+      place + 1,
+      order.size - later,
+      place + 1 - later,
+      from => not order.has(from) and is_due_by(from, place, terms),
+    )
+  }
+}
+
+proof fn count_between(end: Int, low: Int, high: Int, passes: fn(Int) -> Bool) {
+  require every number in 0..end {
+    if passes(number) { low <= number < high }
+  }
+
+  decreases end
+
+  claim range_list(0, end).count(passes) <= max(0, min(end, high) - low)
+
+  if end > 0 { count_between(end - 1, low, high, passes) }
+}
