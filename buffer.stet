@@ -92,7 +92,19 @@ internal fn Buffer.new() -> Buffer<Item, K> {
 internal fn Buffer.departed(self) -> Int { @arrived - @held.size }
 
 // The position of the held item that a new one with this key would queue behind.
-internal fn Buffer.newest_with(self, key: K?) -> Int? { @newest.get(try key) }
+internal fn Buffer.newest_with(self, key: K?) -> Int? {
+  claim if result is some(newest) {
+    key is not none and @held.has(newest) and @arrivals[newest].key == key
+  }
+
+  claim every position, _ in @held {
+    if key is not none and @arrivals[position].key == key {
+      result is some(newest) and position <= newest
+    }
+  }
+
+  @newest.get(try key)
+}
 
 internal fn Buffer.add(edit self, take item: Item, take key: K?) {
   claim identical(@arrivals, old @arrivals + [Arrival { item: old item, key: old key }])
@@ -136,23 +148,22 @@ internal fn Buffer.remove(edit self, position: Int) -> Item {
   item
 }
 
-spec fn share_key<Item, K: Equal>(arrivals: [Arrival<Item, K>], a: Int, b: Int) -> Bool {
+internal spec fn share_key<Item, K: Equal>(arrivals: [Arrival<Item, K>], a: Int, b: Int) -> Bool {
   0 <= a < arrivals.size
     and 0 <= b < arrivals.size
     and arrivals[a].key is not none
     and arrivals[a].key == arrivals[b].key
 }
 
-// Keys can't bring the stream to a halt. Each item that isn't ready is behind an older one, and
-// following those back ends at one that is.
-internal proof fn Buffer.something_is_ready(self, position: Int) {
-  require @held.has(position)
-  decreases position
+// Following the links from an older item of its key leads to an item.
+internal proof fn Buffer.something_is_ahead(self, older: Int, position: Int) {
+  require @held.has(older),
+    @held.has(position),
+    older < position,
+    share_key(@arrivals, older, position)
+  decreases position - older
 
-  claim @ready.size > 0
+  claim any ahead, entry in @held { older <= ahead and entry.follower == position }
 
-  if not @ready.has(position)
-      and @held.keys().first_where(other => other < position) is some(older) {
-    @something_is_ready(older)
-  }
+  if @held[older].follower is some(next) and next < position { @something_is_ahead(next, position) }
 }

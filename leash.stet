@@ -5,9 +5,10 @@ pub module
 
 import hint
 import random
-import ./buffer { Buffer }
+import ./buffer { Buffer, share_key }
 import ./meter
 import ./places { out_of_places }
+import ./rules { are_the_eligible, is_drawn_from, is_eligible, is_sound }
 import ./schedule { Schedule, Window }
 
 // Measures how much of the original order survives. Give `record` each released item's `from`.
@@ -33,18 +34,35 @@ pub type Shuffler<Item: Owned, K: Key + Copy + Owned = Text> {
   // ahead is far simpler, and callers rely on the order that it gives for each seed.
   schedule: Schedule?,
   rng: random.Rng,
+
+  // What each item was promised, and the items in the last scheduled draw, for proofs. They take no
+  // memory.
+  promised: ProofOnly<List<Terms>>,
+  entrants: ProofOnly<List<Int>>,
 }
   // Memory is bounded.
   claim @buffer.held.size <= @limits.earlier
   // Nothing has come out beyond its limits, and nothing that's held is too late to meet them.
   claim kept_to(@buffer, @limits)
+  claim every to, from in @buffer.departures { rules.is_on_time(from, to, @promised) }
+  claim is_sound(@promised, @buffer.departures) and queues_are_keys(@promised, @buffer.arrivals)
+  claim is_up_to_date(@schedule, @limits, @promised, @buffer.departures)
 
 // The same seed, limits and calls always give the same order.
 pub fn Shuffler.new(limits: Limits, seed: i128) -> Shuffler<Item, K> {
   claim result.limits == limits and result.pushed().size == 0 and result.order().size == 0
+  claim result.terms().size == 0
   claim result.generator() == random.new(seed)
 
-  Shuffler { limits, buffer: Buffer(), schedule: none, rng: random.new(seed) }
+  proof rules.empty_is_sound()
+  Shuffler {
+    limits,
+    buffer: Buffer(),
+    schedule: none,
+    rng: random.new(seed),
+    promised: proof_only([]),
+    entrants: proof_only([]),
+  }
 }
 
 // The number of items that have been pushed and haven't come out.
@@ -66,6 +84,10 @@ pub fn Shuffler.push(
 ) -> Released<Item>? {
   claim @limits == old @limits
     and identical(@pushed(), (old self).pushed() + [Arrival { item: old item, key: old key }])
+  claim @terms().last() is some(own)
+    and @terms() == (old self).terms() + [own]
+    and own.earlier == min(earlier else @limits.earlier, @limits.earlier)
+    and own.later == min(later else @limits.later, @limits.later)
   claim (result is none) == ((old self).held() < @limits.earlier)
   claim @has_released(result, (old self).order())
   claim if result is some(released) { @drew_fairly(released.from, old self) }
@@ -74,20 +96,35 @@ pub fn Shuffler.push(
   claim terminates
 
   own = Limits { earlier: tighter(earlier, @limits.earlier), later: tighter(later, @limits.later) }
-  if @schedule is none and own != @limits { @schedule = schedule_for(@buffer, @limits) }
-  if edit @schedule is some(schedule) {
-    schedule.add(@buffer.arrived, window_at(@buffer.arrived, own), @buffer.newest_with(key))
+  spec terms = Terms {
+    earlier: own.earlier,
+    later: own.later,
+    queue: queue_for(key, @buffer.arrivals, @promised),
   }
 
+  proof rules.push_is_sound(@promised, @buffer.departures, terms)
+  if @schedule is not none or own != @limits {
+    schedule_next(edit @schedule, @buffer, @limits, own, key, @promised, proof_only(terms))
+  }
+
+  proof queues_stay_keys(@promised, @buffer.arrivals, terms, Arrival { item, key })
+  @promised = proof_only(@promised + [terms])
   @buffer.add(item, key)
   if @buffer.held.size <= @limits.earlier { return none }
-  release(edit @buffer, edit @schedule, @limits, edit @rng)
+
+  proof ready_is_front(@buffer, @promised)
+  prove @buffer.ready.has(old @buffer.arrived)
+    == rules.is_front(old @buffer.arrived, @promised, @buffer.departures)
+  @entrants = proof_only(entrants_of(@buffer, @schedule))
+  release(edit @buffer, edit @schedule, @limits, edit @rng, @promised)
 }
 
 // Releases an item without taking one, or returns none if the buffer is empty. Call it until then
 // when the stream ends. It's also safe in mid-stream, though there's less to choose from.
 pub fn Shuffler.pop(edit self) -> Released<Item>? {
-  claim @limits == old @limits and identical(@pushed(), (old self).pushed())
+  claim @limits == old @limits
+    and identical(@pushed(), (old self).pushed())
+    and @terms() == (old self).terms()
   claim (result is none) == ((old self).held() == 0)
   claim @has_released(result, (old self).order())
   claim if result is some(released) { @drew_fairly(released.from, old self) }
@@ -96,74 +133,193 @@ pub fn Shuffler.pop(edit self) -> Released<Item>? {
   claim terminates
 
   if @buffer.held.is_empty() { return none }
-  release(edit @buffer, edit @schedule, @limits, edit @rng)
+  release(edit @buffer, edit @schedule, @limits, edit @rng, @promised)
 }
 
 fn tighter(own: Places?, stream: Places) -> Places { min(own else stream, stream) }
 
-fn window_at(position: Int, limits: Limits) -> Window {
+fn window_at(position: Size, limits: Limits) -> Window {
   Window { first: position - limits.earlier, last: i128(position) + limits.later }
+}
+
+// Schedules the item that's about to be added to the buffer, and starts a schedule if there's none.
+fn schedule_next<Item: Owned, K: Key + Copy + Owned>(
+  edit schedule: Schedule?,
+  buffer: Buffer<Item, K>,
+  limits: Limits,
+  own: Limits,
+  key: K?,
+  terms: ProofOnly<List<Terms>>,
+  next: ProofOnly<Terms>,
+) {
+  proved require queues_are_keys(terms, buffer.arrivals) and buffer.held.size <= limits.earlier
+  proved require is_up_to_date(schedule, limits, terms, buffer.departures)
+  proved require next.earlier == own.earlier <= limits.earlier
+    and next.later == own.later <= limits.later
+  proved require next.queue == queue_for(key, buffer.arrivals, terms)
+
+  claim schedule is not none and is_up_to_date(schedule, limits, terms + [next], buffer.departures)
+  claim never panics
+  claim terminates
+
+  hint.no_inline()
+  if schedule is none { schedule = schedule_for(buffer, limits, terms) }
+  if edit schedule is some(scheduled) {
+    proof scheduled.size_is_bounded(buffer.held.keys())
+    scheduled.add(
+      buffer.arrived,
+      window_at(buffer.arrived, own),
+      buffer.newest_with(key),
+      proof_only(next.queue),
+    )
+  }
 }
 
 // Schedules the items that are already held, which all have the stream's limits.
 fn schedule_for<Item: Owned, K: Key + Copy + Owned>(
   buffer: Buffer<Item, K>,
   limits: Limits,
+  terms: ProofOnly<List<Terms>>,
 ) -> Schedule {
-  hint.no_inline()
+  proved require queues_are_keys(terms, buffer.arrivals) and all_have(limits, terms)
+
+  claim result.copies(terms, buffer.departures, terms.size)
+    and result.width() <= 4 * buffer.held.size + 1
+  claim never panics
+  claim terminates
+
   var schedule = Schedule(now: buffer.departed()), ahead = Map<Int, Int>()
-  for position in buffer.held.keys().sorted() {
-    schedule.add(position, window_at(position, limits), ahead.get(position))
+  positions = buffer.held.keys().sorted()
+  prove every second in 0..positions.size {
+    every first in 0..second { positions[first] < positions[second] }
+  }
+
+  prove every position: Int { positions.has(position) == buffer.held.has(position) }
+  for at, position in positions {
+    invariant schedule.copies(terms, buffer.departures, positions.get(at) else terms.size)
+    invariant schedule.size() == at and schedule.width() <= 4 * at + 1
+    invariant every follower, older in ahead { buffer.held.get(older)?.follower == follower }
+    invariant every older, entry in buffer.held {
+      if older < (positions.get(at) else terms.size) and entry.follower is some(follower) {
+        ahead.has(follower)
+      }
+    }
+
+    proof link_is_back(schedule, buffer, terms, position, ahead.get(position))
+    schedule.add(
+      position,
+      window_at(position, limits),
+      ahead.get(position),
+      proof_only(terms[position].queue),
+    )
     if buffer.held[position].follower is some(follower) { ahead[follower] = position }
   }
 
   schedule
 }
 
-// Without a schedule, no pick can be too early, because the buffer only has items that may take the
-// next place.
 fn release<Item: Owned, K: Key + Copy + Owned>(
   edit buffer: Buffer<Item, K>,
   edit schedule: Schedule?,
   limits: Limits,
   edit rng: random.Rng,
+  terms: ProofOnly<List<Terms>>,
 ) -> Released<Item> {
-  proved require 1 <= buffer.held.size <= limits.earlier + 1 and kept_to(buffer, limits)
+  proved require 1 <= buffer.held.size <= limits.earlier + 1
+    and queues_are_keys(terms, buffer.arrivals)
+  proved require is_sound(terms, buffer.departures)
+    and is_up_to_date(schedule, limits, terms, buffer.departures)
 
+  claim is_sound(terms, buffer.departures)
+    and is_up_to_date(schedule, limits, terms, buffer.departures)
   claim kept_to(buffer, limits) and identical(buffer.arrivals, old buffer.arrivals)
+  claim every to, from in buffer.departures { rules.is_on_time(from, to, terms) }
+  claim (schedule is none) == (old schedule is none)
   claim buffer.departures == old buffer.departures + [result.from]
   claim result.to == old buffer.departures.size
     and identical(result.item, buffer.arrivals[result.from].item)
 
   claim is_fair_draw(
     result.from,
-    (old buffer.ready).keys(),
-    buffer.arrivals,
+    entrants_of(old buffer, old schedule),
+    terms,
     old buffer.departures,
-    limits,
     old rng,
     rng,
   )
 
-  proof buffer.something_is_ready(buffer.held.key_at(0))
-  prove every position: Int {
-    if is_eligible(position, buffer.arrivals, buffer.departures, limits) {
-      buffer.ready.keys().has(position)
-    }
-  } by {
-    eligible_is_ready(buffer, limits, position)
-  }
-
   to = buffer.departed()
   from = if edit schedule is some(scheduled) {
-    picked = scheduled.pick(edit rng)
-    scheduled.remove(picked, buffer.held[picked].follower)
-    picked
+    scheduled_pick(buffer, edit scheduled, edit rng, terms)
   } else {
-    due_item(buffer, limits) else buffer.ready.key_at(rng.below(buffer.ready.size))
+    plain_pick(buffer, limits, edit rng, terms)
   }
 
-  Released { item: buffer.remove(from), from, to }
+  proof ready_is_front(buffer, terms)
+  proof rules.release_is_sound(from, terms, buffer.departures)
+  item = buffer.remove(from)
+  proof sound_is_kept_to(buffer, limits, terms)
+  Released { item, from, to }
+}
+
+// Picks the next item, and takes it off the schedule.
+fn scheduled_pick<Item: Owned, K: Key + Copy + Owned>(
+  buffer: Buffer<Item, K>,
+  edit schedule: Schedule,
+  edit rng: random.Rng,
+  terms: ProofOnly<List<Terms>>,
+) -> Int {
+  proved require buffer.held.size >= 1 and queues_are_keys(terms, buffer.arrivals)
+  proved require is_sound(terms, buffer.departures) and schedule.mirrors(terms, buffer.departures)
+
+  claim is_eligible(result, terms, buffer.departures)
+  claim is_fair_draw(result, (old schedule).entrants(), terms, buffer.departures, old rng, rng)
+  claim schedule.mirrors(terms, buffer.departures + [result])
+    and schedule.width() == (old schedule).width()
+  claim never panics
+  claim terminates
+
+  proof rules.something_is_eligible(terms, buffer.departures)
+  proof schedule.entrants_are_eligible(terms, buffer.departures)
+  from = schedule.pick(edit rng)
+  prove schedule.entrants().has(from) and buffer.held.has(from)
+  schedule.remove(from, buffer.held[from].follower)
+  from
+}
+
+// Picks the next item when all have the stream's limits. No pick can be too early, because the
+// buffer only has items that may take the next place.
+fn plain_pick<Item: Owned, K: Key + Copy + Owned>(
+  buffer: Buffer<Item, K>,
+  limits: Limits,
+  edit rng: random.Rng,
+  terms: ProofOnly<List<Terms>>,
+) -> Int {
+  proved require 1 <= buffer.held.size <= limits.earlier + 1
+    and queues_are_keys(terms, buffer.arrivals)
+  proved require is_sound(terms, buffer.departures) and all_have(limits, terms)
+
+  claim is_eligible(result, terms, buffer.departures)
+  claim is_fair_draw(result, buffer.ready.keys(), terms, buffer.departures, old rng, rng)
+  claim never panics
+  claim terminates
+
+  proof sound_is_kept_to(buffer, limits, terms)
+  proof ready_is_front(buffer, terms)
+  proof rules.something_is_eligible(terms, buffer.departures)
+  proof rules.eligible_with_one_limit(limits.earlier, limits.later, terms, buffer.departures)
+  if due_item(buffer, limits) is some(due) {
+    prove every from: Int { is_eligible(from, terms, buffer.departures) == (from == due) }
+    return due
+  }
+
+  prove not buffer.held.has(buffer.departed() - limits.later)
+  prove every from: Int {
+    is_eligible(from, terms, buffer.departures) == buffer.ready.has(from)
+  }
+
+  prove are_the_eligible(buffer.ready.keys(), terms, buffer.departures)
+  buffer.ready.key_at(rng.below(buffer.ready.size))
 }
 
 // Looks ahead, and returns the position of the item that has to go next, if there is one.
@@ -190,8 +346,13 @@ fn due_item<Item: Owned, K: Key + Copy + Owned>(buffer: Buffer<Item, K>, limits:
 
 pub type Arrival<Item, K> = buffer.Arrival<Item, K>
 
+pub type Terms = rules.Terms
+
 // Every item that has been pushed, with its key, in order.
 pub spec fn Shuffler.pushed(self) -> [Arrival<Item, K>] { @buffer.arrivals }
+
+// For each of those, the limits that apply to it.
+pub spec fn Shuffler.terms(self) -> [Terms] { @promised }
 
 // For each item that has come out, its place in the input.
 pub spec fn Shuffler.order(self) -> [Int] { @buffer.departures }
@@ -212,72 +373,76 @@ pub spec fn Shuffler.has_released(self, returned: Released<Item>?, before: [Int]
 // The entrants are lined up without looking at the generator, so their order can't rig the draw.
 pub spec fn Shuffler.drew_fairly(self, from: Int, before: Shuffler<Item, K>) -> Bool {
   newcomer = before.pushed().size
-  entrants = before.buffer.ready.keys()
-    + if is_eligible(newcomer, @pushed(), before.order(), @limits) { [newcomer] } else { [] }
+  entrants = if @pushed().size == newcomer {
+    entrants_of(before.buffer, before.schedule)
+  } else if @schedule is not none {
+    @entrants
+  } else {
+    before.buffer.ready.keys()
+      + if rules.is_front(newcomer, @terms(), before.order()) { [newcomer] } else { [] }
+  }
 
-  is_fair_draw(from, entrants, @pushed(), before.order(), @limits, before.rng, @rng)
+  is_fair_draw(from, entrants, @terms(), before.order(), before.rng, @rng)
+}
+
+spec fn entrants_of<Item: Owned, K: Key + Copy + Owned>(
+  buffer: Buffer<Item, K>,
+  schedule: Schedule?,
+) -> [Int] {
+  if schedule is some(scheduled) { scheduled.entrants() } else { buffer.ready.keys() }
 }
 
 // Either the winner was the only eligible item and the generator was left alone, or else the
 // entrants were all of the eligible ones, once each, and the generator's next number chose.
-spec fn is_fair_draw<Item, K: Equal>(
+spec fn is_fair_draw(
   winner: Int,
   entrants: [Int],
-  pushed: [Arrival<Item, K>],
+  terms: [Terms],
   order: [Int],
-  limits: Limits,
   rng_before: random.Rng,
   rng_after: random.Rng,
 ) -> Bool {
   if rng_after == rng_before
-      and every from: Int { is_eligible(from, pushed, order, limits) == (from == winner) } {
+      and every from: Int { is_eligible(from, terms, order) == (from == winner) } {
     return true
   }
 
-  1 <= entrants.size <= Size.largest()
-    and entrants.all_distinct(from => from)
-    and (every from: Int {
-      is_eligible(from, pushed, order, limits) == entrants.has(from)
-    })
-    and entrants.get(roll(rng_before, entrants.size).0) == winner
-    and rng_after == roll(rng_before, entrants.size).1
+  are_the_eligible(entrants, terms, order)
+    and is_drawn_from(entrants, winner, rng_before, rng_after)
 }
 
-// Whether an item could come out next without a rule being broken, then or later.
-spec fn is_eligible<Item, K: Equal>(
-  from: Int,
-  pushed: [Arrival<Item, K>],
-  order: [Int],
-  limits: Limits,
-) -> Bool {
-  0 <= from < pushed.size
-    and not order.has(from)
-    and from - order.size <= limits.earlier
-    and every other in 0..pushed.size {
-      if other != from and not order.has(other) {
-        order.size + 1 - other <= limits.later
-          and (other > from or pushed[from].key is none or pushed[other].key != pushed[from].key)
+spec fn all_have(limits: Limits, terms: [Terms]) -> Bool {
+  every own in terms { own.earlier == limits.earlier and own.later == limits.later }
+}
+
+// Whether there's a schedule if any item needs one, and it's true to the history and no larger than
+// the limits allow.
+spec fn is_up_to_date(schedule: Schedule?, limits: Limits, terms: [Terms], order: [Int]) -> Bool {
+  scheduled = schedule else return all_have(limits, terms)
+  scheduled.mirrors(terms, order)
+    and scheduled.width() <= 4 * (limits.earlier + 1)
+    and every own in terms { own.earlier <= limits.earlier and own.later <= limits.later }
+}
+
+spec fn queues_are_keys<Item, K: Equal>(terms: [Terms], pushed: [Arrival<Item, K>]) -> Bool {
+  terms.size == pushed.size
+    and (every from, own in terms { own.queue <= from })
+    and every a in 0..terms.size {
+      every b in 0..terms.size {
+        (terms[a].queue == terms[b].queue) == (a == b or share_key(pushed, a, b))
       }
     }
 }
 
-proof fn eligible_is_ready<Item: Owned, K: Key + Copy + Owned>(
-  buffer: Buffer<Item, K>,
-  limits: Limits,
-  from: Int,
-) {
-  require is_eligible(from, buffer.arrivals, buffer.departures, limits)
+// A queue is named after the position of its first item.
+spec fn queue_for<Item, K: Equal>(key: K?, pushed: [Arrival<Item, K>], terms: [Terms]) -> Int {
+  if key is not none
+      and pushed.find_where(arrival => arrival.key == key) is some(at)
+      and terms.get(at) is some(own) {
+    return own.queue
+  }
 
-  claim buffer.ready.keys().has(from)
-}
-
-// The number that a generator would give, and its state afterward.
-fn roll(rng: random.Rng, sides: Int) -> (Int, random.Rng) {
-  require sides >= 1
-
-  var next = copy rng
-  number = next.below(sides)
-  (number, next)
+  pushed.size
 }
 
 spec fn kept_to<Item: Owned, K: Key + Copy + Owned>(
@@ -286,4 +451,73 @@ spec fn kept_to<Item: Owned, K: Key + Copy + Owned>(
 ) -> Bool {
   (every to, from in buffer.departures { from - limits.earlier <= to <= from + limits.later })
     and every from, _ in buffer.held { buffer.departures.size <= from + limits.later }
+}
+
+proof fn queues_stay_keys<Item, K: Equal>(
+  terms: [Terms],
+  pushed: [Arrival<Item, K>],
+  next: Terms,
+  arrival: Arrival<Item, K>,
+) {
+  require queues_are_keys(terms, pushed), next.queue == queue_for(arrival.key, pushed, terms)
+
+  claim queues_are_keys(terms + [next], pushed + [arrival])
+}
+
+proof fn ready_is_front<Item: Owned, K: Key + Copy + Owned>(
+  buffer: Buffer<Item, K>,
+  terms: [Terms],
+) {
+  require queues_are_keys(terms, buffer.arrivals)
+
+  claim every from: Int {
+    buffer.held.has(from) == rules.is_held(from, terms, buffer.departures)
+  }
+
+  claim every from: Int {
+    buffer.ready.has(from)
+      == (buffer.held.has(from) and rules.is_front(from, terms, buffer.departures))
+  }
+}
+
+proof fn sound_is_kept_to<Item: Owned, K: Key + Copy + Owned>(
+  buffer: Buffer<Item, K>,
+  limits: Limits,
+  terms: [Terms],
+) {
+  require is_sound(terms, buffer.departures), terms.size == buffer.arrived
+  require every own in terms { own.earlier <= limits.earlier and own.later <= limits.later }
+
+  claim kept_to(buffer, limits)
+  claim every to, from in buffer.departures { rules.is_on_time(from, to, terms) }
+
+  rules.none_is_late(terms, buffer.departures)
+  prove rules.is_lawful(terms, buffer.departures)
+  prove every from, _ in buffer.held {
+    rules.is_held(from, terms, buffer.departures) and terms[from].later <= limits.later
+  }
+}
+
+// The item that a held one follows is the newest in its queue, of those that are before it.
+proof fn link_is_back<Item: Owned, K: Key + Copy + Owned>(
+  schedule: Schedule,
+  buffer: Buffer<Item, K>,
+  terms: [Terms],
+  position: Int,
+  ahead: Int?,
+) {
+  require queues_are_keys(terms, buffer.arrivals), buffer.held.has(position)
+  require schedule.copies(terms, buffer.departures, position)
+  require ahead is not some(older) or buffer.held.get(older)?.follower == position
+  require every _, entry in buffer.held { entry.follower != position or ahead is not none }
+
+  claim schedule.is_back_of(terms[position].queue, ahead)
+
+  prove every older in 0..position {
+    if buffer.held.has(older) and share_key(buffer.arrivals, older, position) {
+      ahead is some(at) and older <= at
+    }
+  } by {
+    buffer.something_is_ahead(older, position)
+  }
 }

@@ -191,6 +191,10 @@ internal spec fn Lineup.is_same_but_for(self, position: Int, before: Lineup) -> 
   }
 }
 
+internal spec fn Lineup.has_same_deadlines(self, before: Lineup) -> Bool {
+  every position: Int { @deadline_of(position) == before.deadline_of(position) }
+}
+
 internal spec fn Lineup.is_due_by(self, position: Int, place: Int) -> Bool {
   @deadline_of(position) is some(deadline) and deadline <= place
 }
@@ -415,4 +419,14 @@ proof fn Lineup.first_without_time(self, last: Int, now: Size) {
     @counted_by_slot(sooner)
     @have_time_until(last, @slots.size, now, sooner)
   }
+}
+
+internal proof fn Lineup.size_is_bounded(self, positions: [Int]) {
+  require every position: Int {
+    if @has(position) { positions.has(position) }
+  }
+
+  claim @size() <= positions.size
+
+  pigeonhole(@slot_of.keys(), position => position, positions)
 }

@@ -3,11 +3,15 @@
 // They're about a stream's history. `terms` has what each pushed item was promised, and `order` has
 // the position of each item that has come out. The others are held.
 
+import random
+
 // The limits that apply to an item. Two items are in the same queue exactly when they share a key.
 pub data Terms { earlier: Int, later: Int, queue: Int } where earlier >= 0 and later >= 0
 
 // Whether an item could come out next without a rule being broken, then or later.
 internal spec fn is_eligible(from: Int, terms: [Terms], order: [Int]) -> Bool {
+  opaque
+
   is_held(from, terms, order)
     and is_on_time(from, order.size, terms)
     and is_front(from, terms, order)
@@ -68,6 +72,33 @@ internal spec fn is_sound(terms: [Terms], order: [Int]) -> Bool {
   opaque
 
   is_lawful(terms, order) and has_room(terms, order)
+}
+
+// Whether the entrants are all of the eligible items, once each.
+internal spec fn are_the_eligible(entrants: [Int], terms: [Terms], order: [Int]) -> Bool {
+  entrants.all_distinct(from => from)
+    and every from: Int { is_eligible(from, terms, order) == entrants.has(from) }
+}
+
+// Whether the generator's next number chose the winner among the entrants.
+internal spec fn is_drawn_from(
+  entrants: [Int],
+  winner: Int,
+  before: random.Rng,
+  after: random.Rng,
+) -> Bool {
+  1 <= entrants.size <= Size.largest()
+    and entrants.get(roll(before, entrants.size).0) == winner
+    and after == roll(before, entrants.size).1
+}
+
+// The number that a generator would give, and its state afterward.
+internal fn roll(rng: random.Rng, sides: Int) -> (Int, random.Rng) {
+  require sides >= 1
+
+  var next = copy rng
+  number = next.below(sides)
+  (number, next)
 }
 
 internal proof fn empty_is_sound() { claim is_sound([], []) }
@@ -182,6 +213,25 @@ internal proof fn eligible_when(from: Int, terms: [Terms], order: [Int]) {
   prove has_room(terms, order + [from]) == leaves_room(from, terms, order)
 }
 
+internal proof fn none_is_late(terms: [Terms], order: [Int]) {
+  require is_sound(terms, order)
+
+  claim every from in 0..terms.size {
+    if not order.has(from) {
+      not is_due_by(from, order.size - 1, terms) and order.size <= from + terms[from].later
+    }
+  } by {
+    count_after_release(from, order.size - 1, terms, order)
+    prove has_room(terms, order) and order.size <= terms.size and share_queue(from, from, terms)
+  }
+}
+
+internal proof fn queues_leave_in_order(terms: [Terms], order: [Int]) {
+  require is_sound(terms, order)
+
+  claim every from in order { is_front(from, terms, order) }
+}
+
 // The stream can't come to a halt.
 internal proof fn something_is_eligible(terms: [Terms], order: [Int]) {
   require is_sound(terms, order), order.size < terms.size
@@ -233,9 +283,31 @@ spec fn first_of(end: Int, passes: fn(Int) -> Bool) -> Int {
   if found < end - 1 or passes(end - 1) { found } else { end }
 }
 
+// When every item has the same limits, any that's at the front of its queue is eligible, unless
+// another is due now.
+internal proof fn eligible_with_one_limit(earlier: Int, later: Int, terms: [Terms], order: [Int]) {
+  require is_sound(terms, order), terms.size - order.size <= earlier + 1
+  require every each in terms { each.earlier == earlier and each.later == later }
+
+  claim every from: Int {
+    is_eligible(from, terms, order)
+      == (is_held(from, terms, order)
+        and is_front(from, terms, order)
+        and (from == order.size - later or not is_held(order.size - later, terms, order)))
+  } by {
+    none_is_late(terms, order)
+    if is_eligible(from, terms, order) {
+      release_is_sound(from, terms, order)
+      none_is_late(terms, order + [from])
+    } else if from == order.size - later or not is_held(order.size - later, terms, order) {
+      room_with_one_limit(later, terms, order + [from])
+    }
+  }
+}
+
 // When every item has the same `later`, no two are due by the same place. So there's room for them
 // all unless one is already late.
-internal proof fn room_with_one_limit(later: Int, terms: [Terms], order: [Int]) {
+proof fn room_with_one_limit(later: Int, terms: [Terms], order: [Int]) {
   require every each in terms { each.later == later }
   require every from in 0..terms.size { order.has(from) or order.size <= from + later }
 

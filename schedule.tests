@@ -1,5 +1,10 @@
 const loose = Window { first: -9, last: 99 }
 
+// Only proofs need an item's queue.
+fn Schedule.push(edit self, position: Size, window: Window, ahead: Int?) {
+  @add(position, window, ahead, queue: proof_only(0))
+}
+
 // The items that many draws give.
 fn Schedule.picks(self) -> List<Int> {
   var rng = random.new(1), seen = Set<Int>()
@@ -9,9 +14,9 @@ fn Schedule.picks(self) -> List<Int> {
 
 test "an item stays out of the draw until its first place, and holds back its key" {
   var schedule = Schedule(now: 0)
-  schedule.add(0, loose, ahead: none)
-  schedule.add(1, Window { ..loose, first: 1 }, ahead: none)
-  schedule.add(2, loose, ahead: 1)
+  schedule.push(0, loose, ahead: none)
+  schedule.push(1, Window { ..loose, first: 1 }, ahead: none)
+  schedule.push(2, loose, ahead: 1)
   expect schedule.picks() == [0]
   schedule.remove(0, follower: none)
   expect schedule.picks() == [1]
@@ -21,10 +26,10 @@ test "an item stays out of the draw until its first place, and holds back its ke
 
 test "an urgent item hurries the older ones of its key" {
   var schedule = Schedule(now: 0)
-  schedule.add(0, loose, ahead: none)
-  schedule.add(1, loose, ahead: none)
-  schedule.add(2, Window { ..loose, last: 2 }, ahead: 0)
-  schedule.add(3, loose, ahead: none)
+  schedule.push(0, loose, ahead: none)
+  schedule.push(1, loose, ahead: none)
+  schedule.push(2, Window { ..loose, last: 2 }, ahead: 0)
+  schedule.push(3, loose, ahead: none)
   expect schedule.picks() == [0, 1, 3]
   schedule.remove(3, follower: none)
   expect schedule.picks() == [0]
@@ -35,7 +40,7 @@ test "an urgent item hurries the older ones of its key" {
 test "nothing is kept of an item that has left, however far off its deadline was" {
   var schedule = Schedule(now: 0)
   for position in 0..100 {
-    schedule.add(position, Window { first: position, last: 1 << 63 }, ahead: none)
+    schedule.push(position, Window { first: position, last: 1 << 63 }, ahead: none)
   }
 
   for position in 0..100 { schedule.remove(position, follower: none) }
