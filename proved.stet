@@ -4,11 +4,12 @@
 // builds check the generic code again without the claims that rule its guards out.
 must only panic explicitly
 
-import ./leash { Limits, Meter, Released, Shuffler }
+import ./leash { Limits, Meter, Places, Released, Shuffler, Terms }
 import ./places { out_of_places }
+import ./rules
 
-// An item to push, and how many times to pop before pushing it.
-pub data Step { item: Text, key: Text?, pops_before: Size }
+// An item to push, with any limits of its own, and how many times to pop before pushing it.
+pub data Step { item: Text, key: Text?, earlier: Places?, later: Places?, pops_before: Size }
 
 // Runs any stream through a shuffler, with pops at any points, and returns all that comes out.
 pub fn run(stream: [Step], limits: Limits, seed: i128) -> List<Released<Text>> {
@@ -29,6 +30,12 @@ pub fn run(stream: [Step], limits: Limits, seed: i128) -> List<Released<Text>> {
   // It comes out within its allowed distance of where it went in.
   claim every to, out in result {
     out.to == to and out.from - to <= limits.earlier and to - out.from <= limits.later
+  }
+
+  // It also comes out within its own limits.
+  claim every to, out in result {
+    (stream[out.from].earlier is not some(earlier) or out.from - to <= earlier)
+      and (stream[out.from].later is not some(later) or to - out.from <= later)
   }
 
   // Items that share a key keep their order.
@@ -53,7 +60,9 @@ pub fn run(stream: [Step], limits: Limits, seed: i128) -> List<Released<Text>> {
       if shuffler.pop() is some(released) { output.push(released) }
     }
 
-    if shuffler.push(step.item, step.key) is some(released) { output.push(released) }
+    if shuffler.push(step.item, step.key, step.earlier, step.later) is some(released) {
+      output.push(released)
+    }
   }
 
   while shuffler.pop() is some(released) {
@@ -69,9 +78,13 @@ pub fn run(stream: [Step], limits: Limits, seed: i128) -> List<Released<Text>> {
 // Whether the shuffler's history is what the caller has put in and taken out.
 spec fn is_in_step(shuffler: Shuffler<Text>, input: [Step], output: [Released<Text>]) -> Bool {
   shuffler.pushed().size == input.size
+    and shuffler.terms().size == input.size
     and shuffler.order().size == output.size
     and (every from, step in input {
-      shuffler.pushed()[from].item == step.item and shuffler.pushed()[from].key == step.key
+      shuffler.pushed()[from].item == step.item
+        and shuffler.pushed()[from].key == step.key
+        and (step.earlier is not some(earlier) or shuffler.terms()[from].earlier <= earlier)
+        and (step.later is not some(later) or shuffler.terms()[from].later <= later)
     })
     and every to, out in output {
       out.from == shuffler.order()[to]
@@ -81,7 +94,7 @@ spec fn is_in_step(shuffler: Shuffler<Text>, input: [Step], output: [Released<Te
     }
 }
 
-pub type Call = push(Text, Text?) | pop
+pub type Call = push(Text, Text?, Places?, Places?) | pop
 
 // Makes any calls on a shuffler, and shows a meter all that comes out. The calls may stop anywhere,
 // so the claims are true at every moment of a stream.
@@ -94,7 +107,7 @@ pub fn measure(calls: [Call], limits: Limits, seed: i128) -> Meter {
     invariant shuffler.limits == limits and meter.recorded() == shuffler.order()
 
     returned = match call {
-      :push(item, key) => shuffler.push(item, key)
+      :push(item, key, earlier, later) => shuffler.push(item, key, earlier, later)
       :pop => shuffler.pop()
     }
 
@@ -103,4 +116,29 @@ pub fn measure(calls: [Call], limits: Limits, seed: i128) -> Meter {
 
   proof meter.memory_is_bounded(limits.later)
   meter
+}
+
+// The draws are proved to be among the eligible items, which rules.stet finds by counting
+// deadlines. These two show that the counting is right, since an item is eligible exactly when
+// some order of all the items so far has it next, and keeps every limit and every key's order.
+
+pub proof fn no_item_is_kept_out_without_need(terms: [Terms], whole: [Int], to: Int) {
+  require whole.size == terms.size, rules.is_lawful(terms, whole), 0 <= to < whole.size
+
+  claim rules.is_eligible(whole[to], terms, whole[..to])
+
+  rules.lawful_is_eligible(terms, whole, to)
+}
+
+pub proof fn no_pick_forces_a_miss(terms: [Terms], order: [Int], from: Int) {
+  require rules.is_sound(terms, order), rules.is_eligible(from, terms, order)
+
+  spec whole = rules.finished(terms, order + [from])
+
+  claim (order + [from]).is_prefix_of(whole)
+    and whole.size == terms.size
+    and rules.is_lawful(terms, whole)
+
+  rules.release_is_sound(from, terms, order)
+  rules.sound_can_finish(terms, order + [from])
 }

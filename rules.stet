@@ -336,3 +336,86 @@ proof fn count_between(end: Int, low: Int, high: Int, passes: fn(Int) -> Bool) {
 
   if end > 0 { count_between(end - 1, low, high, passes) }
 }
+
+// Goes on with eligible items for as long as there are any.
+internal spec fn finished(terms: [Terms], order: [Int]) -> [Int] {
+  decreases terms.size - order.size
+
+  if order.size >= terms.size { return order }
+  from =
+    range_list(0, terms.size).find_where(each => is_eligible(each, terms, order)) else return order
+  finished(terms, order + [from])
+}
+
+internal proof fn sound_can_finish(terms: [Terms], order: [Int]) {
+  require is_sound(terms, order)
+  decreases terms.size - order.size
+
+  spec whole = finished(terms, order)
+
+  claim order.is_prefix_of(whole) and whole.size == terms.size and is_lawful(terms, whole)
+
+  if order.size < terms.size {
+    something_is_eligible(terms, order)
+    prove every each in 0..terms.size { range_list(0, terms.size)[each] == each }
+    if range_list(0, terms.size).find_where(each => is_eligible(each, terms, order)) is some(from) {
+      release_is_sound(from, terms, order)
+      sound_can_finish(terms, order + [from])
+    }
+  }
+}
+
+internal proof fn lawful_is_eligible(terms: [Terms], whole: [Int], to: Int) {
+  require whole.size == terms.size, is_lawful(terms, whole), 0 <= to < whole.size
+
+  claim is_eligible(whole[to], terms, whole[..to])
+
+  lawful_has_room(terms, whole, to + 1)
+  prove whole[..to] + [whole[to]] == whole[..to + 1]
+}
+
+// Works back from the end, when nothing is held.
+proof fn lawful_has_room(terms: [Terms], whole: [Int], to: Int) {
+  require whole.size == terms.size, is_lawful(terms, whole), 0 <= to <= whole.size
+  decreases whole.size - to
+
+  claim has_room(terms, whole[..to])
+
+  order = whole[..to]
+  if to == whole.size {
+    count_held(whole, terms.size)
+    prove order == whole
+    prove count_due_by(to - 1, terms, whole) <= range_list(0, to).count(from => not whole.has(from))
+  } else {
+    from = whole[to]
+    lawful_has_room(terms, whole, to + 1)
+    prove order + [from] == whole[..to + 1] and is_held(from, terms, order)
+    prove every place in to - 1..terms.size {
+      count_due_by(place, terms, order + [from])
+        == count_due_by(place, terms, order) - Int(is_due_by(from, place, terms))
+    } by {
+      count_after_release(from, place, terms, order)
+    }
+
+    // Those that are still held after this one aren't due by its place.
+    prove every other in 0..terms.size {
+      (order + [from]).has(other) or not is_due_by(other, to, terms)
+    } by {
+      if not (order + [from]).has(other) { count_after_release(other, to, terms, order + [from]) }
+    }
+
+    prove every other in from + 1..terms.size {
+      if share_queue(from, other, terms) { not order.has(other) }
+    }
+
+    prove every other in from..terms.size {
+      if share_queue(from, other, terms) {
+        share_queue(other, other, terms) and other + terms[other].later >= to
+      }
+    }
+
+    prove not is_due_by(from, to - 1, terms)
+    prove every other in 0..to { order.has(other) or not is_due_by(other, to - 1, terms) }
+    prove count_due_by(to - 1, terms, order) == 0
+  }
+}
