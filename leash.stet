@@ -360,6 +360,18 @@ pub spec fn Shuffler.order(self) -> [Int] { @buffer.departures }
 // The state of the random numbers. It starts from the seed, and only a draw changes it.
 pub spec fn Shuffler.generator(self) -> random.Rng { @rng }
 
+// How many entries the shuffler stores to keep track of items' own limits.
+pub spec fn Shuffler.schedule_footprint(self) -> Int { @schedule?.footprint() else 0 }
+
+pub proof fn Shuffler.schedule_is_bounded(self) {
+  claim @schedule_footprint() <= 17 * (@limits.earlier + 1)
+
+  if @schedule is some(schedule) {
+    schedule.size_is_bounded(@buffer.held.keys())
+    schedule.footprint_is_bounded()
+  }
+}
+
 // Whether the output has grown by just what a call returned, with the right item and places.
 pub spec fn Shuffler.has_released(self, returned: Released<Item>?, before: [Int]) -> Bool {
   released = returned else return @order() == before

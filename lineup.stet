@@ -179,6 +179,8 @@ internal spec fn Lineup.is_open(self, position: Int) -> Bool {
 
 internal spec fn Lineup.size(self) -> Int { @slot_of.size }
 
+internal spec fn Lineup.footprint(self) -> Int { @slots.size + @slot_of.size + @tree.footprint() }
+
 // How many slots there's room for.
 internal spec fn Lineup.width(self) -> Int { @tree.width }
 

@@ -256,6 +256,11 @@ internal spec fn Schedule.size(self) -> Int { @entries.size }
 
 internal spec fn Schedule.width(self) -> Int { @lineup.width() }
 
+// How many entries all of its collections have.
+internal spec fn Schedule.footprint(self) -> Int {
+  @entries.size + @open.size + @openings.size() + @deadlines.size() + @lineup.footprint()
+}
+
 internal spec fn Schedule.has(self, position: Int) -> Bool { @entries.has(position) }
 
 internal spec fn Schedule.is_open(self, position: Int) -> Bool { @open.has(position) }
@@ -491,6 +496,16 @@ internal proof fn Schedule.size_is_bounded(self, positions: [Int]) {
   claim @size() <= positions.size
 
   pigeonhole(@entries.keys(), position => position, positions)
+}
+
+internal proof fn Schedule.footprint_is_bounded(self) {
+  require @is_valid()
+
+  claim @footprint() <= 5 * @size() + 3 * @width()
+
+  @agendas_are_bounded()
+  @lineup.size_is_bounded(@entries.keys())
+  pigeonhole(@open.keys(), position => position, @entries.keys())
 }
 
 proof fn Schedule.agendas_are_bounded(self) {

@@ -132,6 +132,8 @@ pub spec data Total { items: Int, open: Int, start_by: Int }
 
 internal spec fn Tree.slot(self, slot: Int) -> Summary { @nodes.get(@width + slot) else vacant }
 
+internal spec fn Tree.footprint(self) -> Int { @nodes.size }
+
 // Sums up the first `count` slots, one at a time.
 internal spec fn Tree.total(self, count: Int) -> Total { fold(@nodes, @width, @width + count) }
 
