@@ -91,6 +91,21 @@ pub fn Shuffler.push(
   claim (result is none) == ((old self).held() < @limits.earlier)
   claim @has_released(result, (old self).order())
   claim if result is some(released) { @drew_fairly(released.from, old self) }
+
+  // With a schedule, the entrants come from a call that's never shown the generator.
+  claim if result is not none and @schedule is not none and @terms().last() is some(own) {
+    @entrants
+      == scheduled_next(
+        old @schedule,
+        old @buffer,
+        @limits,
+        Limits { earlier: own.earlier, later: own.later },
+        old key,
+        old @promised,
+        proof_only(own),
+      ).entrants()
+  }
+
   claim if result is none { @generator() == (old self).generator() }
   claim never panics except [out_of_places]
   claim terminates
@@ -104,7 +119,8 @@ pub fn Shuffler.push(
 
   proof rules.push_is_sound(@promised, @buffer.departures, terms)
   if @schedule is not none or own != @limits {
-    schedule_next(edit @schedule, @buffer, @limits, own, key, @promised, proof_only(terms))
+    @schedule =
+      scheduled_next(@schedule.take(), @buffer, @limits, own, key, @promised, proof_only(terms))
   }
 
   proof queues_stay_keys(@promised, @buffer.arrivals, terms, Arrival { item, key })
@@ -143,36 +159,35 @@ fn window_at(position: Size, limits: Limits) -> Window {
 }
 
 // Schedules the item that's about to be added to the buffer, and starts a schedule if there's none.
-fn schedule_next<Item: Owned, K: Key + Copy + Owned>(
-  edit schedule: Schedule?,
+fn scheduled_next<Item: Owned, K: Key + Copy + Owned>(
+  take schedule: Schedule?,
   buffer: Buffer<Item, K>,
   limits: Limits,
   own: Limits,
   key: K?,
   terms: ProofOnly<List<Terms>>,
   next: ProofOnly<Terms>,
-) {
+) -> Schedule {
   proved require queues_are_keys(terms, buffer.arrivals) and buffer.held.size <= limits.earlier
   proved require is_up_to_date(schedule, limits, terms, buffer.departures)
   proved require next.earlier == own.earlier <= limits.earlier
     and next.later == own.later <= limits.later
   proved require next.queue == queue_for(key, buffer.arrivals, terms)
 
-  claim schedule is not none and is_up_to_date(schedule, limits, terms + [next], buffer.departures)
+  claim is_up_to_date(result, limits, terms + [next], buffer.departures)
   claim never panics
   claim terminates
 
   hint.no_inline()
-  if schedule is none { schedule = schedule_for(buffer, limits, terms) }
-  if edit schedule is some(scheduled) {
-    proof scheduled.size_is_bounded(buffer.held.keys())
-    scheduled.add(
-      buffer.arrived,
-      window_at(buffer.arrived, own),
-      buffer.newest_with(key),
-      proof_only(next.queue),
-    )
-  }
+  var scheduled = schedule else schedule_for(buffer, limits, terms)
+  proof scheduled.size_is_bounded(buffer.held.keys())
+  scheduled.add(
+    buffer.arrived,
+    window_at(buffer.arrived, own),
+    buffer.newest_with(key),
+    proof_only(next.queue),
+  )
+  scheduled
 }
 
 // Schedules the items that are already held, which all have the stream's limits.
