@@ -91,7 +91,7 @@ internal proof fn Agenda.size_is_bounded(self, positions: [Int]) {
 
   claim @size() <= positions.size
 
-  @entries.size_counts_entries()
   prove every entry in @entries.entries() { @has(entry.key.0, entry.key.1) }
+
   pigeonhole(@entries.entries(), entry => entry.key.1, positions)
 }

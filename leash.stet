@@ -54,7 +54,6 @@ pub fn Shuffler.new(limits: Limits, seed: i128) -> Shuffler<Item, K> {
   claim result.terms().size == 0
   claim result.generator() == random.new(seed)
 
-  proof rules.empty_is_sound()
   Shuffler {
     limits,
     buffer: Buffer(),
@@ -123,14 +122,11 @@ pub fn Shuffler.push(
       scheduled_next(@schedule.take(), @buffer, @limits, own, key, @promised, proof_only(terms))
   }
 
-  proof queues_stay_keys(@promised, @buffer.arrivals, terms, Arrival { item, key })
   @promised = proof_only(@promised + [terms])
   @buffer.add(item, key)
   if @buffer.held.size <= @limits.earlier { return none }
 
   proof ready_is_front(@buffer, @promised)
-  prove @buffer.ready.has(old @buffer.arrived)
-    == rules.is_front(old @buffer.arrived, @promised, @buffer.departures)
   @entrants = proof_only(entrants_of(@buffer, @schedule))
   release(edit @buffer, edit @schedule, @limits, edit @rng, @promised)
 }
@@ -271,6 +267,8 @@ fn release<Item: Owned, K: Key + Copy + Owned>(
   }
 
   proof ready_is_front(buffer, terms)
+
+  // The pick was eligible, so all that's still held can keep its limits.
   proof rules.release_is_sound(from, terms, buffer.departures)
   item = buffer.remove(from)
   proof sound_is_kept_to(buffer, limits, terms)
@@ -328,7 +326,6 @@ fn plain_pick<Item: Owned, K: Key + Copy + Owned>(
     return due
   }
 
-  prove not buffer.held.has(buffer.departed() - limits.later)
   prove every from: Int {
     is_eligible(from, terms, buffer.departures) == buffer.ready.has(from)
   }
@@ -480,17 +477,6 @@ spec fn kept_to<Item: Owned, K: Key + Copy + Owned>(
     and every from, _ in buffer.held { buffer.departures.size <= from + limits.later }
 }
 
-proof fn queues_stay_keys<Item, K: Equal>(
-  terms: [Terms],
-  pushed: [Arrival<Item, K>],
-  next: Terms,
-  arrival: Arrival<Item, K>,
-) {
-  require queues_are_keys(terms, pushed), next.queue == queue_for(arrival.key, pushed, terms)
-
-  claim queues_are_keys(terms + [next], pushed + [arrival])
-}
-
 proof fn ready_is_front<Item: Owned, K: Key + Copy + Owned>(
   buffer: Buffer<Item, K>,
   terms: [Terms],
@@ -519,7 +505,6 @@ proof fn sound_is_kept_to<Item: Owned, K: Key + Copy + Owned>(
   claim every to, from in buffer.departures { rules.is_on_time(from, to, terms) }
 
   rules.none_is_late(terms, buffer.departures)
-  prove rules.is_lawful(terms, buffer.departures)
   prove every from, _ in buffer.held {
     rules.is_held(from, terms, buffer.departures) and terms[from].later <= limits.later
   }

@@ -139,7 +139,6 @@ internal fn Lineup.urgent_count(self, now: Size) -> Size? {
     return none
   }
 
-  proof @total_is_right(prefix.last + 1, now)
   proof @first_without_time(prefix.last, now)
   prefix.summary.open
 }
@@ -155,7 +154,6 @@ internal fn Lineup.open_item(self, rank: Size) -> Int {
   proof @total_is_right(@tree.width, 0)
   prefix = @tree.shortest_prefix(summary => summary.open > rank) else panic("that many are open")
   proof @total_is_right(prefix.last, 0)
-  proof @total_is_right(prefix.last + 1, 0)
   proof @open_before_grows(prefix.last + 1, @slots.size)
   @slots[prefix.last].position
 }
@@ -339,12 +337,6 @@ proof fn Lineup.counts_agree(self, end: Int, place: Int) {
         position => @is_due_by(position, place) and (@slot_of.get(position) else 0) < end,
         position => @is_due_by(position, place) and (@slot_of.get(position) else 0) < end - 1,
       )
-    } else {
-      count_same(
-        range_list(0, place + 1),
-        position => @is_due_by(position, place) and (@slot_of.get(position) else 0) < end,
-        position => @is_due_by(position, place) and (@slot_of.get(position) else 0) < end - 1,
-      )
     }
   }
 }
@@ -353,11 +345,6 @@ proof fn Lineup.counted_by_slot(self, place: Int) {
   claim @count_due_by(place) == @due_before(@slots.size, place)
 
   @counts_agree(@slots.size, place)
-  count_same(
-    range_list(0, place + 1),
-    position => @is_due_by(position, place),
-    position => @is_due_by(position, place) and (@slot_of.get(position) else 0) < @slots.size,
-  )
 }
 
 // If the first `safe` slots can wait, and the rest aren't due by a place, then it has room to
@@ -408,17 +395,11 @@ proof fn Lineup.first_without_time(self, last: Int, now: Size) {
   claim last < @slots.size
     and @is_urgent_until(@slots[last].deadline, @open_before(last + 1).size, now)
 
-  prove last < @slots.size and @slots[last].status != :gone
-
   place = @slots[last].deadline
-  prove now + @items_before(last) >= place
-  prove @deadline_of(@slots[last].position) == place
   @counted_by_slot(place)
   @due_around(last, @slots.size)
   @open_before_grows(last + 1, @slots.size)
-  prove @open_items()[..@open_before(last + 1).size] == @open_before(last + 1)
   prove every sooner in now..place { @has_room(now, sooner, 1) } by {
-    @counted_by_slot(sooner)
     @have_time_until(last, @slots.size, now, sooner)
   }
 }

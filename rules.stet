@@ -101,8 +101,6 @@ internal fn roll(rng: random.Rng, sides: Int) -> (Int, random.Rng) {
   (number, next)
 }
 
-internal proof fn empty_is_sound() { claim is_sound([], []) }
-
 // No limits are too tight for a new item, since it can wait for its own place.
 internal proof fn push_is_sound(terms: [Terms], order: [Int], next: Terms) {
   require is_sound(terms, order)
@@ -110,20 +108,11 @@ internal proof fn push_is_sound(terms: [Terms], order: [Int], next: Terms) {
   claim is_sound(terms + [next], order)
 
   longer = terms + [next]
-  prove is_lawful(longer, order)
   prove every place in order.size - 1..terms.size {
     count_due_by(place, longer, order) == count_due_by(place, terms, order)
-  } by {
-    count_same(
-      range_list(0, place + 1),
-      from => not order.has(from) and is_due_by(from, place, longer),
-      from => not order.has(from) and is_due_by(from, place, terms),
-    )
   }
 
   count_held(order, longer.size)
-  prove count_due_by(terms.size, longer, order)
-    <= range_list(0, longer.size).count(from => not order.has(from))
 }
 
 internal proof fn release_is_sound(from: Int, terms: [Terms], order: [Int]) {
@@ -132,8 +121,6 @@ internal proof fn release_is_sound(from: Int, terms: [Terms], order: [Int]) {
   claim is_sound(terms, order + [from])
 
   count_held(order + [from], terms.size)
-  prove every to in 0..=order.size { (order + [from])[..to] == order[..to] }
-  prove is_lawful(terms, order + [from])
 }
 
 proof fn count_held(order: [Int], size: Int) {
@@ -172,12 +159,6 @@ internal proof fn count_after_release(from: Int, place: Int, terms: [Terms], ord
       other => not longer.has(other) and is_due_by(other, place, terms),
       other => not order.has(other) and is_due_by(other, place, terms),
     )
-  } else {
-    count_same(
-      range_list(0, place + 1),
-      other => not longer.has(other) and is_due_by(other, place, terms),
-      other => not order.has(other) and is_due_by(other, place, terms),
-    )
   }
 }
 
@@ -198,19 +179,7 @@ internal proof fn eligible_when(from: Int, terms: [Terms], order: [Int]) {
       and is_front(from, terms, order)
       and leaves_room(from, terms, order))
 
-  prove has_room(terms, order) and order.size <= terms.size
-
   count_after_release(from, order.size - 1, terms, order)
-  prove not is_due_by(from, order.size - 1, terms)
-  prove share_queue(from, from, terms)
-  prove every place in order.size..terms.size {
-    count_due_by(place, terms, order + [from])
-      == count_due_by(place, terms, order) - Int(is_due_by(from, place, terms))
-  } by {
-    count_after_release(from, place, terms, order)
-  }
-
-  prove has_room(terms, order + [from]) == leaves_room(from, terms, order)
 }
 
 internal proof fn none_is_late(terms: [Terms], order: [Int]) {
@@ -222,7 +191,6 @@ internal proof fn none_is_late(terms: [Terms], order: [Int]) {
     }
   } by {
     count_after_release(from, order.size - 1, terms, order)
-    prove has_room(terms, order) and order.size <= terms.size and share_queue(from, from, terms)
   }
 }
 
@@ -258,15 +226,11 @@ proof fn oldest_urgent_is_eligible(place: Int, terms: [Terms], order: [Int]) {
     count_held(order, terms.size)
     oldest = first_of(terms.size, from => not order.has(from))
     eligible_when(oldest, terms, order)
-    prove is_eligible(oldest, terms, order)
   } else if count_due_by(place, terms, order) <= place - order.size {
     oldest_urgent_is_eligible(place + 1, terms, order)
   } else {
     oldest = first_of(place + 1, from => not order.has(from) and is_due_by(from, place, terms))
     eligible_when(oldest, terms, order)
-    prove is_front(oldest, terms, order)
-    prove leaves_room(oldest, terms, order)
-    prove is_eligible(oldest, terms, order)
   }
 }
 
@@ -357,8 +321,8 @@ internal proof fn sound_can_finish(terms: [Terms], order: [Int]) {
 
   if order.size < terms.size {
     something_is_eligible(terms, order)
-    prove every each in 0..terms.size { range_list(0, terms.size)[each] == each }
     if range_list(0, terms.size).find_where(each => is_eligible(each, terms, order)) is some(from) {
+      // Each eligible item leaves a history that can be finished too.
       release_is_sound(from, terms, order)
       sound_can_finish(terms, order + [from])
     }
@@ -371,7 +335,6 @@ internal proof fn lawful_is_eligible(terms: [Terms], whole: [Int], to: Int) {
   claim is_eligible(whole[to], terms, whole[..to])
 
   lawful_has_room(terms, whole, to + 1)
-  prove whole[..to] + [whole[to]] == whole[..to + 1]
 }
 
 // Works back from the end, when nothing is held.
@@ -384,8 +347,6 @@ proof fn lawful_has_room(terms: [Terms], whole: [Int], to: Int) {
   order = whole[..to]
   if to == whole.size {
     count_held(whole, terms.size)
-    prove order == whole
-    prove count_due_by(to - 1, terms, whole) <= range_list(0, to).count(from => not whole.has(from))
   } else {
     from = whole[to]
     lawful_has_room(terms, whole, to + 1)
@@ -393,8 +354,6 @@ proof fn lawful_has_room(terms: [Terms], whole: [Int], to: Int) {
     prove every place in to - 1..terms.size {
       count_due_by(place, terms, order + [from])
         == count_due_by(place, terms, order) - Int(is_due_by(from, place, terms))
-    } by {
-      count_after_release(from, place, terms, order)
     }
 
     // Those that are still held after this one aren't due by its place.
@@ -404,18 +363,10 @@ proof fn lawful_has_room(terms: [Terms], whole: [Int], to: Int) {
       if not (order + [from]).has(other) { count_after_release(other, to, terms, order + [from]) }
     }
 
-    prove every other in from + 1..terms.size {
-      if share_queue(from, other, terms) { not order.has(other) }
-    }
-
     prove every other in from..terms.size {
       if share_queue(from, other, terms) {
         share_queue(other, other, terms) and other + terms[other].later >= to
       }
     }
-
-    prove not is_due_by(from, to - 1, terms)
-    prove every other in 0..to { order.has(other) or not is_due_by(other, to - 1, terms) }
-    prove count_due_by(to - 1, terms, order) == 0
   }
 }

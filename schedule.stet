@@ -537,13 +537,6 @@ internal proof fn Schedule.entrants_are_eligible(self, terms: [Terms], order: [I
     } by {
       @urgent_leave_room(place, urgent, terms, order)
     }
-  } else {
-    prove every place in order.size..terms.size { @lineup.has_room(@now, place, 1) }
-    prove every position: Int { rules.leaves_room(position, terms, order) }
-  }
-
-  prove every position: Int {
-    @entrants().has(position) == (@is_open(position) and rules.leaves_room(position, terms, order))
   }
 
   prove every position: Int {

@@ -28,7 +28,6 @@ internal fn Tree.new(room: Size) -> Tree {
 
   var width = 1
   while width < room {
-    invariant doubles_to(1, width) and 1 <= width <= max(1, 2 * room)
     decreases room - width
 
     proof doubles_once_more(1, width)
@@ -53,15 +52,9 @@ internal fn Tree.set(edit self, slot: Size, summary: Summary) {
   var node = @width + slot
   @nodes[node] = summary
   while node > 1 {
-    invariant 1 <= node < @nodes.size and @nodes.size == 2 * @width
     invariant every other in 1..@width { other == node / 2 or sums_up_children(@nodes, other) }
-    invariant every other in 1..@nodes.size { is_in_range(@nodes[other], other, @width) }
-    invariant every other in @width..@nodes.size {
-      @nodes[other] == if other == @width + slot { summary } else { (old @nodes)[other] }
-    }
 
     node /= 2
-    proof parent_is_in_range(@nodes[2 * node], @nodes[2 * node + 1], node, @width)
     @nodes[node] = join(@nodes[2 * node], @nodes[2 * node + 1])
   }
 }
@@ -169,12 +162,6 @@ spec fn is_in_range(summary: Summary, node: Int, width: Int) -> Bool {
   summary.items * node <= 2 * width
     and summary.open <= summary.items
     and summary.start_by >= -summary.items
-}
-
-proof fn parent_is_in_range(left: Summary, right: Summary, node: Int, width: Int) {
-  require node >= 1, is_in_range(left, 2 * node, width), is_in_range(right, 2 * node + 1, width)
-
-  claim (left.items + right.items) * node <= 2 * width and left.items + right.items <= 2 * width
 }
 
 spec fn doubles_to(level: Int, width: Int) -> Bool {
