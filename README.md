@@ -145,25 +145,29 @@ It ends with shorter leashes for a few items, which it shows in capitals:
     earlier 0      jdkpqEAbftglyrIwcnvshmxzUO
     0/0            AdkpEqmbItglyrOwcnvsUjxzhf
 
-A push or a pop takes a few hash lookups, whatever the limits. In bench/main.stet, that's under 100 ns
-an item with a buffer of 1,000, and about 700 ns with one of 1,000,000. A meter makes it three to seven
-times as long, and its memory is at most in proportion to `later`.
+Until an item has a tighter limit of its own, a push or a pop takes a few hash lookups, whatever the
+stream's limits. In bench/main.stet, that's under 100 ns an item with a buffer of 1,000, and about 700
+ns with one of 1,000,000. A meter makes it three to seven times as long, and its memory is at most in
+proportion to `later`.
 
 ## What's proved
-For any limits, seed and keys, and any mix of pushes and pops (proved.stet):
+For any limits, seed and keys, any limits on single items, and any mix of pushes and pops (proved.stet):
 - Every item comes out exactly once, if you pop until nothing is left.
-- It comes out within its limits.
+- It comes out within the stream's limits, and within its own.
 - Items that share a key come out in the order that they went in.
 - A meter that's given each released item, from the first, never fails, and stores at most
   3 × `later` + 2 entries between calls.
 
 Of each push and pop (leash.stet):
-- No pick leaves another item unable to meet its limit.
-- No item is kept out of the draw without need. If several pushed items could come out next without
-  breaking a rule, each is in the draw once, and the generator's next number picks among them.
+- No pick leaves another item unable to meet its limits. Some order of the items that are still held
+  keeps every limit and every key's order.
+- No item is kept out of the draw without need. If several pushed items could come out next in such an
+  order, each is in the draw once, and the generator's next number picks among them.
+- A push takes its item whatever its limits, and releases one exactly when the buffer was full.
 - The generator starts from the seed, and nothing but a draw changes it.
-- Between calls, the shuffler holds at most `earlier` items, and remembers no keys but theirs.
-- `pop` releases an item whenever one is held, so keys can't stall the stream.
+- Between calls, the shuffler holds at most `earlier` items, and remembers no keys but theirs. Its
+  schedule stores at most 17 × (`earlier` + 1) entries, where `earlier` is the stream's.
+- `pop` releases an item whenever one is held, so neither keys nor items' own limits can stall the stream.
 - The call ends, and doesn't panic before the stream has had 2^56 items.
 
 Of a meter, whatever order it's shown (meter.stet):
@@ -171,25 +175,30 @@ Of a meter, whatever order it's shown (meter.stet):
 - `record` fails exactly when the place is a repeat, and then changes nothing. It ends, and doesn't
   panic before it has had 2^56 items.
 
-**Where the proofs stop.** They assume that memory doesn't run out, and that Stet's collections and
-its `random` package keep their own claims. They don't say that the generator's numbers are even. The
-bounds on memory count entries in the collections that are there today, and not bytes. The shuffler is
-generic. Its rules for a whole stream are proved for items and keys of Text, and those for each call also
-for Int and a few other types. To have them proved for yours, put a claim on your own function that
-calls it, as test/importers/parcels.stet does.
+**Where the proofs stop.** They assume that memory doesn't run out, and that Stet's collections and its
+`random` and `sorted` packages keep their claims. They don't say that the generator's numbers are even.
+The bounds on memory count entries in the collections that are there today, and not bytes. The shuffler
+is generic. Its rules for a whole stream are proved for items and keys of Text, and those for each call
+also for Int and a few other types. To have them proved for yours, put a claim on your own function
+that calls it, as test/importers/parcels.stet does.
 
 **Only tested:**
-- Picks are even when nothing is due, in buffers of up to 300.
+- Picks are even when nothing is due, in buffers of up to 300, and among urgent items, in groups of up
+  to 50.
 - Every allowed order can come out, for streams of five items, and for repeated bursts of four.
-- A seed repeats its order.
+- A seed repeats its order, and limits that are no tighter than the stream's don't change it.
 - `pairs_in_order`, `neighbors_kept` and `mean_distance` agree with a plain count.
 - Six million short texts go through a shuffler and a meter in 1 MiB, with limits of 1,000 and 4,000.
-- The table and the advice under "Choosing limits" are true, for one seed.
-- The example above, and a program with types and claims of its own, can each be released from a new
-  project that adds this package.
+  So do six million Ints with limits of their own, without a meter.
+- A million items with limits of their own take under ten seconds at 10,000/40,000, in five patterns.
+- The table and the advice under "Choosing limits" are true, for one seed. So are the figures for an
+  urgent item in every hundred.
+- Both examples above, and a program with types and claims of its own, can each be released from a new
+  project that adds this package. The second example prints what's shown.
 
-The speeds above were measured by hand, and nothing checks them.
+The other speeds and sizes above were measured by hand, and nothing checks them.
 
-**Checked at run time:** a negative limit causes a panic, as does a recorded place that's negative or
-above 2^56. So does pushing or recording more than 2^56 items, which would take over 20 years at
-100 million a second. For that reason, code under `must not panic` can't call `push` or `record`.
+**Checked at run time:** a negative limit, the stream's or an item's, causes a panic, as does a
+recorded place that's negative or above 2^56. So does pushing or recording more than 2^56 items, which
+would take over 20 years at 100 million a second. For that reason, code under `must not panic` can't
+call `push` or `record`.

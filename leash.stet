@@ -3,7 +3,6 @@
 
 pub module
 
-import hint
 import random
 import ./buffer { Buffer, share_key }
 import ./meter
@@ -174,7 +173,6 @@ fn scheduled_next<Item: Owned, K: Key + Copy + Owned>(
   claim never panics
   claim terminates
 
-  hint.no_inline()
   var scheduled = schedule else schedule_for(buffer, limits, terms)
   proof scheduled.size_is_bounded(buffer.held.keys())
   scheduled.add(

@@ -12,7 +12,6 @@
 //
 // The calls aren't inlined, since that slows down the streams that have no schedule.
 
-import hint
 import random
 import ./agenda { Agenda }
 import ./lineup { Lineup }
@@ -73,7 +72,6 @@ internal fn Schedule.add(
   claim never panics
   claim terminates
 
-  hint.no_inline()
   proof @agendas_are_bounded()
   @entries[position] = Entry { window, ahead }
   @queues = proof_only(@queues.with_entry(position, queue))
@@ -164,7 +162,6 @@ internal fn Schedule.pick(self, edit rng: random.Rng) -> Int {
   claim never panics
   claim terminates
 
-  hint.no_inline()
   urgent = @lineup.urgent_count(@now) else return @open.key_at(rng.below(@open.size))
   @lineup.open_item(rng.below(urgent))
 }
@@ -180,7 +177,6 @@ internal fn Schedule.remove(edit self, position: Int, follower: Int?) {
   claim never panics
   claim terminates
 
-  hint.no_inline()
   proof @agendas_are_bounded()
   entry = @entries.swap_remove(position) else panic("an open item is held")
   @open.swap_remove(position)
