@@ -106,7 +106,7 @@ internal fn Buffer.newest_with(self, key: K?) -> Int? {
   @newest.get(try key)
 }
 
-internal fn Buffer.add(edit self, take item: Item, take key: K?) {
+internal inline fn Buffer.add(edit self, take item: Item, take key: K?) {
   claim identical(@arrivals, old @arrivals + [Arrival { item: old item, key: old key }])
   claim @departures == old @departures
   claim every position: Int {
@@ -127,7 +127,7 @@ internal fn Buffer.add(edit self, take item: Item, take key: K?) {
   @arrived = one_more(@arrived)
 }
 
-internal fn Buffer.remove(edit self, position: Int) -> Item {
+internal inline fn Buffer.remove(edit self, position: Int) -> Item {
   proved require @ready.has(position)
 
   claim identical(@arrivals, old @arrivals)

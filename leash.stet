@@ -227,7 +227,9 @@ fn schedule_for<Item: Owned, K: Key + Copy + Owned>(
   schedule
 }
 
-fn release<Item: Owned, K: Key + Copy + Owned>(
+// This and the buffer's `add` and `remove` are inline so that a stream with no schedule doesn't pay
+// for the code that uses one.
+inline fn release<Item: Owned, K: Key + Copy + Owned>(
   edit buffer: Buffer<Item, K>,
   edit schedule: Schedule?,
   limits: Limits,

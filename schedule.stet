@@ -9,8 +9,6 @@
 // by an earlier place, and a deadline can't narrow the pick until the input has reached it. Only
 // then is an item lined up, along with the older ones of its key. That way each is lined up once,
 // in order of deadline, however often it's hurried.
-//
-// The calls aren't inlined, since that slows down the streams that have no schedule.
 
 import random
 import ./agenda { Agenda }
