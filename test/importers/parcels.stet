@@ -1,4 +1,4 @@
-// A demanding user of the package, for importers.sh to release. Its items can't be copied or
+// A demanding user of the package, for a script to release. Its items can't be copied or
 // compared, its keys are records, and its claims make Stet prove ours again for those types.
 
 must only panic explicitly
