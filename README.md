@@ -105,9 +105,9 @@ At 1,000/4,000, giving every hundredth item `later: 10` leaves the mean distance
 **What it costs.** Nothing changes until an item has a limit that's tighter than the stream's, and
 until then a seed gives the same order as it would with plain items. From that push on, the shuffler
 schedules every item, for as long as it lives:
-- An item takes five to seven times as long if few have limits, and up to eleven times if all do. That
-  grows with the logarithm of the buffer. A million items at 10,000/40,000, each with random limits and
-  half with keys, take under 2 seconds.
+- An item takes 4 to 7 times as long if few have limits, and 6 to 13 times if all do. The work grows with
+  the logarithm of the buffer's size. A million items at 10,000/40,000, each with random limits and half
+  with keys, take about 2 seconds.
 - Those are averages. That first push visits every held item, and now and then a later one does too.
 - The schedule takes about 200 to 500 bytes for each held item, where the buffer takes 85 for an Int.
   The stream's `earlier` bounds it, whatever the items' limits are.
@@ -167,7 +167,7 @@ Of each push and pop (leash.stet):
 - The generator starts from the seed, and nothing but a draw changes it.
 - Between calls, the shuffler holds at most `earlier` items, and remembers no keys but theirs. Its
   schedule stores at most 17 × (`earlier` + 1) entries, where `earlier` is the stream's.
-- `pop` releases an item whenever one is held, so neither keys nor items' own limits can stall the stream.
+- `pop` releases an item whenever one is held, so neither keys nor tight limits can stall the stream.
 - The call ends, and doesn't panic before the stream has had 2^56 items.
 
 Of a meter, whatever order it's shown (meter.stet):
