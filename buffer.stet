@@ -10,13 +10,16 @@ pub data Arrival<Item, K> { item: Item, key: K? }
 // The held items of each key form a queue, in which each has the position of the one behind it.
 pub data Held<Item: Owned, K: Key + Copy + Owned> { item: Item, key: K?, follower: Int? }
 
+// The positions of the front and the back of a key's queue.
+data Ends { oldest: Int, newest: Int }
+
 pub type Buffer<Item: Owned, K: Key + Copy + Owned> {
   pub readonly arrived: Size,
   pub readonly held: Map<Int, Held<Item, K>>,
   // The items that have no key, and the front of each key's queue.
   pub readonly ready: Set<Int>,
-  // The back of each key's queue. A key is forgotten when its last item leaves.
-  newest: Map<K, Int>,
+  // A key is forgotten when its last item leaves.
+  ends: Map<K, Ends>,
 
   // The whole history, for proofs. It takes no memory.
   pub readonly arrivals: ProofOnly<List<Arrival<Item, K>>>,
@@ -71,11 +74,14 @@ pub type Buffer<Item: Owned, K: Key + Copy + Owned> {
       }
     }
   }
-  claim every key, position in @newest {
-    @held.get(position) is some(entry) and entry.key == key and entry.follower is none
+  claim every key, queue in @ends {
+    @held.get(queue.newest) is some(entry) and entry.key == key and entry.follower is none
+  }
+  claim every key, queue in @ends {
+    @held.get(queue.oldest) is some(entry) and entry.key == key and @ready.has(queue.oldest)
   }
   claim every _, entry in @held {
-    if entry.key is some(key) { @newest.has(key) }
+    if entry.key is some(key) { @ends.has(key) }
   }
 
 internal fn Buffer.new() -> Buffer<Item, K> {
@@ -83,7 +89,7 @@ internal fn Buffer.new() -> Buffer<Item, K> {
     arrived: 0,
     held: Map(),
     ready: Set(),
-    newest: Map(),
+    ends: Map(),
     arrivals: proof_only([]),
     departures: proof_only([]),
   }
@@ -103,7 +109,17 @@ internal fn Buffer.newest_with(self, key: K?) -> Int? {
     }
   }
 
-  @newest.get(try key)
+  @ends.get(try key)?.newest
+}
+
+// The position of the held item that's at the front of this key's queue.
+internal fn Buffer.oldest_with(self, key: K) -> Int? {
+  claim if result is some(oldest) { @ready.has(oldest) and @arrivals[oldest].key == key }
+  claim every position, _ in @held {
+    if @arrivals[position].key == key { result is some(oldest) and oldest <= position }
+  }
+
+  @ends.get(key)?.oldest
 }
 
 internal inline fn Buffer.add(edit self, take item: Item, take key: K?) {
@@ -117,8 +133,10 @@ internal inline fn Buffer.add(edit self, take item: Item, take key: K?) {
     == (old @ready).keys() + if @ready.has(old @arrived) { [old @arrived] } else { [] }
 
   @arrivals = proof_only(@arrivals + [Arrival { item, key }])
-  if key is some(shared) and @newest.put(shared, @arrived) is some(ahead) {
-    @held[ahead].follower = @arrived
+  if key is some(shared) {
+    edit queue = @ends.get_or_insert(shared, Ends { oldest: @arrived, newest: @arrived })
+    ahead = replace(edit queue.newest, @arrived)
+    if ahead == @arrived { @ready.add(@arrived) } else { @held[ahead].follower = @arrived }
   } else {
     @ready.add(@arrived)
   }
@@ -140,8 +158,9 @@ internal inline fn Buffer.remove(edit self, position: Int) -> Item {
   @ready.swap_remove(position)
   if follower is some(next) {
     @ready.add(next)
+    if key is some(shared) { @ends[shared].oldest = next }
   } else if key is some(finished) {
-    @newest.swap_remove(finished)
+    @ends.swap_remove(finished)
   }
 
   @departures = proof_only(@departures + [position])

@@ -14,6 +14,21 @@ test "a key is forgotten when its last item leaves" {
   for number in 0..1000 {
     buffer.add(number, number / 3)
     if number > 0 { _ = buffer.remove(number - 1) }
-    expect buffer.newest.keys() == [number / 3]
+    expect buffer.ends.keys() == [number / 3]
   }
+}
+
+test "a key's oldest item is found as the ones ahead of it leave" {
+  var buffer = Buffer<Text, Text>.new()
+  buffer.add("nobody's", none)
+  expect buffer.oldest_with("ann") is none
+  for _ in 0..3 { buffer.add("ann's", "ann") }
+  for position in 1..=3 {
+    expect buffer.oldest_with("ann") == position and buffer.oldest_with("bo") is none
+    _ = buffer.remove(position)
+  }
+
+  expect buffer.oldest_with("ann") is none
+  buffer.add("ann's again", "ann")
+  expect buffer.oldest_with("ann") == 4
 }
