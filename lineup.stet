@@ -151,11 +151,49 @@ internal fn Lineup.open_item(self, rank: Size) -> Int {
   claim never panics
   claim terminates
 
+  at = @open_slot(rank) else panic("that many are open")
+  @slots[at].position
+}
+
+// The position of the open item with the soonest deadline.
+internal fn Lineup.first_open(self) -> Int? {
+  claim result == @open_items().first()
+  claim never panics
+  claim terminates
+
+  @slots[try @open_slot(0)].position
+}
+
+// Whether an open item is one of the first `count`.
+internal fn Lineup.is_among_first(self, position: Int, count: Size) -> Bool {
+  proved require count <= @open_items().size and (@is_open(position) or not @has(position))
+
+  claim result == @open_items()[..count].has(position)
+  claim never panics
+  claim terminates
+
+  at = @slot_of.get(position) else return false
+  next = @open_slot(count) else return true
+  at < next
+}
+
+// The slot of the open item that has `rank` open ones in front of it, if there are that many.
+fn Lineup.open_slot(self, rank: Size) -> Size? {
+  claim (result is none) == (rank >= @open_items().size)
+  claim if result is some(at) {
+    at < @slots.size
+      and @slots[at].position == @open_items()[rank]
+      and @open_before(at) == @open_items()[..rank]
+  }
+
+  claim never panics
+  claim terminates
+
   proof @total_is_right(@tree.width, 0)
-  prefix = @tree.shortest_prefix(summary => summary.open > rank) else panic("that many are open")
+  prefix = try @tree.shortest_prefix(summary => summary.open > rank)
   proof @total_is_right(prefix.last, 0)
   proof @open_before_grows(prefix.last + 1, @slots.size)
-  @slots[prefix.last].position
+  prefix.last
 }
 
 fn summary_of(slot: Slot) -> Summary {

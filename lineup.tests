@@ -32,3 +32,14 @@ test "the slots of items that have left are used again" {
     expect lineup.open_item(0) == 0 and lineup.open_item(min(position, size)) == position
   }
 }
+
+test "the first few open items are told from the rest" {
+  var lineup = Lineup()
+  expect lineup.first_open() is none
+  for position in 0..4 { lineup.append(position, deadline: 9, is_open: position != 0) }
+  expect lineup.first_open() == 1
+  count = each(0..=3)
+  for position in 1..=4 {
+    expect lineup.is_among_first(position, count) == (position <= count)
+  }
+}

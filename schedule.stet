@@ -164,6 +164,24 @@ internal fn Schedule.pick(self, edit rng: random.Rng) -> Int {
   @lineup.open_item(rng.below(urgent))
 }
 
+// Picks the wanted item if it may take the next place. Otherwise it picks the open item that's due
+// soonest, which is the one most likely to be in the way, then or later.
+internal fn Schedule.pick_toward(self, wanted: Int) -> Int {
+  proved require @is_valid() and @entrants().size > 0
+
+  claim @entrants().has(result) and (result == wanted) == @entrants().has(wanted)
+  claim never panics
+  claim terminates
+
+  if @open.has(wanted) {
+    urgent = @lineup.urgent_count(@now) else return wanted
+    if @lineup.is_among_first(wanted, urgent) { return wanted }
+  }
+
+  // An item that isn't lined up can wait for all the rest, so any of those will do.
+  @lineup.first_open() else @open.key_at(0)
+}
+
 // Gives the next place to an open item. `follower` is the oldest other held item with its key.
 internal fn Schedule.remove(edit self, position: Int, follower: Int?) {
   proved require @is_valid() and @is_open(position) and @now < Size.largest()

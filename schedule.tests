@@ -47,3 +47,26 @@ test "nothing is kept of an item that has left, however far off its deadline was
   expect schedule.entries.is_empty() and schedule.open.is_empty()
   expect schedule.openings.is_empty() and schedule.deadlines.is_empty()
 }
+
+test "a wanted item is picked unless others need the place" {
+  var schedule = Schedule(now: 0)
+  schedule.push(0, Window { ..loose, last: 2 }, ahead: none)
+  schedule.push(1, loose, ahead: none)
+  schedule.push(2, Window { ..loose, last: 2 }, ahead: none)
+  schedule.push(3, loose, ahead: none)
+  expect schedule.pick_toward(3) == 3
+  schedule.remove(3, follower: none)
+  expect schedule.pick_toward(1) == 0 and schedule.pick_toward(2) == 2
+}
+
+test "while it's too early for a wanted item, the one that's due soonest is picked" {
+  var schedule = Schedule(now: 0)
+  schedule.push(0, loose, ahead: none)
+  schedule.push(1, Window { ..loose, last: 2 }, ahead: none)
+  schedule.push(2, Window { ..loose, first: 2 }, ahead: none)
+  expect schedule.pick_toward(2) == 1
+  schedule.remove(1, follower: none)
+  expect schedule.pick_toward(2) == 0
+  schedule.remove(0, follower: none)
+  expect schedule.pick_toward(2) == 2
+}
