@@ -127,24 +127,36 @@ pub fn Shuffler.push(
 
   proof ready_is_front(@buffer, @promised)
   @entrants = proof_only(entrants_of(@buffer, @schedule))
-  release(edit @buffer, edit @schedule, @limits, edit @rng, @promised)
+  release(edit @buffer, edit @schedule, @limits, wanted: none, edit @rng, @promised)
 }
 
 // Releases an item without taking one, or returns none if the buffer is empty. Call it until then
 // when the stream ends. It's also safe in mid-stream, though there's less to choose from.
-pub fn Shuffler.pop(edit self) -> Released<Item>? {
+//
+// Given a key, it releases the oldest held item with that key, or returns none if there isn't one.
+// Limits still hold. If that item can't take the next place without breaking one, its own or
+// another's, an item that doesn't have the key is released instead. So call it until it returns
+// none, and pass on all that it gives you.
+pub fn Shuffler.pop(edit self, key: K? = none) -> Released<Item>? {
   claim @limits == old @limits
     and identical(@pushed(), (old self).pushed())
     and @terms() == (old self).terms()
-  claim (result is none) == ((old self).held() == 0)
+  claim if key is none { (result is none) == ((old self).held() == 0) }
+  claim if key is some(chosen) { (result is not none) == (old self).holds_key(chosen) }
   claim @has_released(result, (old self).order())
-  claim if result is some(released) { @drew_fairly(released.from, old self) }
-  claim if result is none { @generator() == (old self).generator() }
+  claim if key is none and result is some(released) { @drew_fairly(released.from, old self) }
+  claim if key is some(chosen) and result is some(released) {
+    (old self).gives_for_key(chosen, released.from)
+  }
+
+  claim if result is none or key is not none { @generator() == (old self).generator() }
+  claim if result is none { identical(self, old self) }
   claim never panics
   claim terminates
 
   if @buffer.held.is_empty() { return none }
-  release(edit @buffer, edit @schedule, @limits, edit @rng, @promised)
+  wanted = if key is some(chosen) { some(try @buffer.oldest_with(chosen)) } else { none }
+  release(edit @buffer, edit @schedule, @limits, wanted, edit @rng, @promised)
 }
 
 fn tighter(own: Places?, stream: Places) -> Places { min(own else stream, stream) }
@@ -227,12 +239,16 @@ fn schedule_for<Item: Owned, K: Key + Copy + Owned>(
   schedule
 }
 
+// Releases the wanted item if the limits allow, and another if they don't. If none is wanted, it
+// draws one.
+//
 // This and the buffer's `add` and `remove` are inline so that a stream with no schedule doesn't pay
 // for the code that uses one.
 inline fn release<Item: Owned, K: Key + Copy + Owned>(
   edit buffer: Buffer<Item, K>,
   edit schedule: Schedule?,
   limits: Limits,
+  wanted: Int?,
   edit rng: random.Rng,
   terms: ProofOnly<List<Terms>>,
 ) -> Released<Item> {
@@ -240,6 +256,7 @@ inline fn release<Item: Owned, K: Key + Copy + Owned>(
     and queues_are_keys(terms, buffer.arrivals)
   proved require is_sound(terms, buffer.departures)
     and is_up_to_date(schedule, limits, terms, buffer.departures)
+  proved require wanted is not some(position) or buffer.ready.has(position)
 
   claim is_sound(terms, buffer.departures)
     and is_up_to_date(schedule, limits, terms, buffer.departures)
@@ -250,8 +267,9 @@ inline fn release<Item: Owned, K: Key + Copy + Owned>(
   claim result.to == old buffer.departures.size
     and identical(result.item, buffer.arrivals[result.from].item)
 
-  claim is_fair_draw(
+  claim is_right_pick(
     result.from,
+    wanted,
     entrants_of(old buffer, old schedule),
     terms,
     old buffer.departures,
@@ -261,9 +279,9 @@ inline fn release<Item: Owned, K: Key + Copy + Owned>(
 
   to = buffer.departed()
   from = if edit schedule is some(scheduled) {
-    scheduled_pick(buffer, edit scheduled, edit rng, terms)
+    scheduled_pick(buffer, edit scheduled, wanted, edit rng, terms)
   } else {
-    plain_pick(buffer, limits, edit rng, terms)
+    plain_pick(buffer, limits, wanted, edit rng, terms)
   }
 
   proof ready_is_front(buffer, terms)
@@ -279,6 +297,7 @@ inline fn release<Item: Owned, K: Key + Copy + Owned>(
 fn scheduled_pick<Item: Owned, K: Key + Copy + Owned>(
   buffer: Buffer<Item, K>,
   edit schedule: Schedule,
+  wanted: Int?,
   edit rng: random.Rng,
   terms: ProofOnly<List<Terms>>,
 ) -> Int {
@@ -286,7 +305,15 @@ fn scheduled_pick<Item: Owned, K: Key + Copy + Owned>(
   proved require is_sound(terms, buffer.departures) and schedule.mirrors(terms, buffer.departures)
 
   claim is_eligible(result, terms, buffer.departures)
-  claim is_fair_draw(result, (old schedule).entrants(), terms, buffer.departures, old rng, rng)
+  claim is_right_pick(
+    result,
+    wanted,
+    (old schedule).entrants(),
+    terms,
+    buffer.departures,
+    old rng,
+    rng,
+  )
   claim schedule.mirrors(terms, buffer.departures + [result])
     and schedule.width() == (old schedule).width()
   claim never panics
@@ -294,7 +321,12 @@ fn scheduled_pick<Item: Owned, K: Key + Copy + Owned>(
 
   proof rules.something_is_eligible(terms, buffer.departures)
   proof schedule.entrants_are_eligible(terms, buffer.departures)
-  from = schedule.pick(edit rng)
+  from = if wanted is some(position) {
+    schedule.pick_toward(position)
+  } else {
+    schedule.pick(edit rng)
+  }
+
   prove schedule.entrants().has(from) and buffer.held.has(from)
   schedule.remove(from, buffer.held[from].follower)
   from
@@ -305,15 +337,17 @@ fn scheduled_pick<Item: Owned, K: Key + Copy + Owned>(
 fn plain_pick<Item: Owned, K: Key + Copy + Owned>(
   buffer: Buffer<Item, K>,
   limits: Limits,
+  wanted: Int?,
   edit rng: random.Rng,
   terms: ProofOnly<List<Terms>>,
 ) -> Int {
   proved require 1 <= buffer.held.size <= limits.earlier + 1
     and queues_are_keys(terms, buffer.arrivals)
   proved require is_sound(terms, buffer.departures) and all_have(limits, terms)
+  proved require wanted is not some(position) or buffer.ready.has(position)
 
   claim is_eligible(result, terms, buffer.departures)
-  claim is_fair_draw(result, buffer.ready.keys(), terms, buffer.departures, old rng, rng)
+  claim is_right_pick(result, wanted, buffer.ready.keys(), terms, buffer.departures, old rng, rng)
   claim never panics
   claim terminates
 
@@ -331,7 +365,7 @@ fn plain_pick<Item: Owned, K: Key + Copy + Owned>(
   }
 
   prove are_the_eligible(buffer.ready.keys(), terms, buffer.departures)
-  buffer.ready.key_at(rng.below(buffer.ready.size))
+  wanted else buffer.ready.key_at(rng.below(buffer.ready.size))
 }
 
 // Looks ahead, and returns the position of the item that has to go next, if there is one.
@@ -409,11 +443,44 @@ pub spec fn Shuffler.drew_fairly(self, from: Int, before: Shuffler<Item, K>) -> 
   is_fair_draw(from, entrants, @terms(), before.order(), before.rng, @rng)
 }
 
+// Whether the item from this place has the key, and hasn't come out.
+pub spec fn Shuffler.holds(self, from: Int, key: K) -> Bool {
+  0 <= from < @pushed().size and @pushed()[from].key == key and not @order().has(from)
+}
+
+pub spec fn Shuffler.holds_key(self, key: K) -> Bool {
+  any from in 0..@pushed().size { @holds(from, key) }
+}
+
+// Whether a pop by key may release this item. If the key's oldest is eligible then it has to be
+// that one, and otherwise it has to be one that doesn't have the key.
+pub spec fn Shuffler.gives_for_key(self, key: K, from: Int) -> Bool {
+  every oldest in 0..@pushed().size {
+    if @holds(oldest, key) and every older in 0..oldest { not @holds(older, key) } {
+      if is_eligible(oldest, @terms(), @order()) { from == oldest } else { not @holds(from, key) }
+    }
+  }
+}
+
 spec fn entrants_of<Item: Owned, K: Key + Copy + Owned>(
   buffer: Buffer<Item, K>,
   schedule: Schedule?,
 ) -> [Int] {
   if schedule is some(scheduled) { scheduled.entrants() } else { buffer.ready.keys() }
+}
+
+// A wanted item wins exactly when it's eligible, with no draw. If none is wanted, the draw is fair.
+spec fn is_right_pick(
+  winner: Int,
+  wanted: Int?,
+  entrants: [Int],
+  terms: [Terms],
+  order: [Int],
+  rng_before: random.Rng,
+  rng_after: random.Rng,
+) -> Bool {
+  position = wanted else return is_fair_draw(winner, entrants, terms, order, rng_before, rng_after)
+  rng_after == rng_before and (winner == position) == is_eligible(position, terms, order)
 }
 
 // Either the winner was the only eligible item and the generator was left alone, or else the

@@ -1,0 +1,105 @@
+// Pops by key, as a user of the package sees them.
+import leash { Limits, Meter, Released, Shuffler }
+
+const roomy = Limits { earlier: 5, later: 20 }
+
+fn out(item: Str, from: Size, to: Size) -> Released<Text> { Released { item, from, to } }
+
+// Pops until nothing is returned, and lists the items.
+fn pop_all(edit shuffler: Shuffler<Text>, key: Text? = none) -> Text {
+  var order = ""
+  while shuffler.pop(key) is some(released) { order.add(released.item) }
+  order
+}
+
+test "a key's items come out oldest first, and the rest are still mixed evenly" {
+  var rests = Map<Text, Int>()
+  for seed in 0..2000 {
+    var shuffler = Shuffler<Text>.new(roomy, seed)
+    expect shuffler.push("a", key: "k") is none and shuffler.push("b") is none
+    expect shuffler.push("c", key: "k") is none and shuffler.push("d", key: "j") is none
+    expect shuffler.pop(key: "k") == out("a", from: 0, to: 0)
+    expect shuffler.pop(key: "k") == out("c", from: 2, to: 1)
+    expect shuffler.pop(key: "k") is none and shuffler.held() == 2
+    rests.increment(pop_all(edit shuffler))
+  }
+
+  // Each count should be 1000, with a standard deviation of 22.
+  expect rests.keys().sorted() == ["bd", "db"]
+  expect rests.all((_, count) => 920 <= count <= 1080)
+}
+
+test "a meter sees how far a pop by key moved its item" (seed: Int) {
+  var shuffler = Shuffler<Text>.new(roomy, seed), meter = Meter()
+  expect shuffler.push("a") is none and shuffler.push("b", key: "j") is none
+  expect shuffler.push("c", key: "k") is none
+  released = shuffler.pop(key: "k") else panic("c is held")
+  expect released == out("c", from: 2, to: 0)
+  meter.record(released.from)
+  expect meter.farthest_earlier == 2
+}
+
+test "the buffer refills after a pop by key, and the key can be used again at once" (seed: Int) {
+  var shuffler = Shuffler<Text>.new(Limits { earlier: 2, later: 20 }, seed)
+  expect shuffler.push("a", key: "k") is none and shuffler.push("b") is none
+  expect shuffler.pop(key: "k") == out("a", from: 0, to: 0)
+  expect shuffler.pop(key: "k") is none
+  expect shuffler.push("c", key: "k") is none
+  expect shuffler.pop(key: "k") == out("c", from: 2, to: 1)
+  expect shuffler.pop() == out("b", from: 1, to: 2)
+}
+
+test "items with limits of their own can be popped by key" {
+  var rests = Set<Text>()
+  for seed in 0..200 {
+    var shuffler = Shuffler<Text>.new(roomy, seed)
+    expect shuffler.push("a", later: 9) is none
+    expect shuffler.push("b", key: "k", earlier: 4, later: 9) is none
+    expect shuffler.push("c", key: "k") is none and shuffler.push("d") is none
+    expect shuffler.pop(key: "k") == out("b", from: 1, to: 0)
+    expect shuffler.pop(key: "k") == out("c", from: 2, to: 1)
+    rests.add(pop_all(edit shuffler))
+  }
+
+  expect rests == Set.of(["ad", "da"])
+}
+
+test "pops by a key that isn't held leave a seed's order alone" {
+  key = each("k", "")
+  var shuffler = Shuffler<Char>.new(roomy, 7), order = ""
+  expect shuffler.pop(key) is none
+  for letter in "abcdefghijklmnopqrstuvwxyz".chars {
+    if shuffler.push(letter) is some(released) { order.push_char(released.item) }
+    expect shuffler.pop(key) is none
+  }
+
+  while shuffler.pop() is some(released) { order.push_char(released.item) }
+  expect order == "ebhijkalcmdfrsnpgtoxvuwyzq"
+}
+
+// In the rest, the key's oldest item would break a limit by going next.
+
+test "an item that's due by the stream's limit goes ahead of the key's" (seed: Int) {
+  var shuffler = Shuffler<Text>.new(Limits { earlier: 5, later: 1 }, seed)
+  expect shuffler.push("a") is none
+  expect shuffler.push("b", key: "k") is none and shuffler.push("c", key: "k") is none
+  expect shuffler.push("d") is none
+  expect pop_all(edit shuffler, key: "k") == "bac" and shuffler.held() == 1
+}
+
+test "items that have no place to spare go ahead of the key's, before any is due" (seed: Int) {
+  var shuffler = Shuffler<Text>.new(roomy, seed)
+  expect shuffler.push("a", later: 1) is none and shuffler.push("b", key: "j", later: 0) is none
+  expect shuffler.push("c") is none and shuffler.push("d", key: "k") is none
+  expect pop_all(edit shuffler, key: "k") == "abd" and shuffler.held() == 1
+}
+
+test "others fill the places that are too early for the key's item" (seed: Int) {
+  var shuffler = Shuffler<Text>.new(roomy, seed)
+  expect shuffler.push("a") is none and shuffler.push("b") is none
+  expect shuffler.push("c", later: 0) is none
+  expect shuffler.push("d", key: "k", earlier: 1) is none
+
+  // If c weren't used as a filler, it would need d's first place.
+  expect pop_all(edit shuffler, key: "k") == "cad" and shuffler.held() == 1
+}
