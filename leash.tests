@@ -1,6 +1,6 @@
 type Small = Int where 0 <= it <= 6
 type Color = red | green | blue
-type Step = push(Color?) | pop
+type Step = push(Color?) | pop(Color?)
 
 // Shuffles the numbers from 0, with one for each key.
 fn shuffled(keys: [Color?], limits: Limits, seed: Int) -> List<Int> {
@@ -40,7 +40,7 @@ test "the rules hold however pushes and pops are mixed" (
         keys.push(key)
         shuffler.push("item {keys.size - 1}", key)
       }
-      :pop => shuffler.pop()
+      :pop(key) => shuffler.pop(key)
     }
 
     if returned is some(released) { output.push(released) }
@@ -182,7 +182,7 @@ fn could_go(next: Waiting, to: Int, held: [Waiting], limits: Limits) -> Bool {
   if next.item.earlier is some(limit) and earlier > limit { return false }
   if next.item.later is some(limit) and later > limit { return false }
 
-  rest = held.filter(other => other.from != next.from)
+  rest = without(next.from, held)
   if next.item.key is some(key)
       and rest.any(other => other.item.key == key and other.from < next.from) {
     return false
@@ -191,17 +191,35 @@ fn could_go(next: Waiting, to: Int, held: [Waiting], limits: Limits) -> Bool {
   rest.is_empty() or rest.any(other => could_go(other, to + 1, rest, limits))
 }
 
-// Pushes the item, or pops if there's none.
-fn make_call(edit shuffler: Shuffler<Int, Color>, item: Pushed?, number: Int) -> Released<Int>? {
-  pushed = item else return shuffler.pop()
-  shuffler.push(number, pushed.key, pushed.earlier, pushed.later)
+fn without(gone: Int, held: [Waiting]) -> List<Waiting> { held.filter(other => other.from != gone) }
+
+// The fewest releases that get all of a key's items out, in any order that the limits allow.
+fn fewest_to_close(key: Color, to: Int, held: [Waiting], limits: Limits) -> Int {
+  if held.all(other => other.item.key != key) { return 0 }
+  nexts = held.filter(next => could_go(next, to, held, limits))
+  rests = nexts.map(next => fewest_to_close(key, to + 1, without(next.from, held), limits))
+  1 + (rests.min() else panic("some item can always go"))
+}
+
+type Call = push(Pushed) | pop(Color?)
+
+// A push of the item, or a plain pop if there's none.
+fn plain_call(item: Pushed?) -> Call {
+  if item is some(pushed) { :push(pushed) } else { :pop(none) }
+}
+
+fn make_call(edit shuffler: Shuffler<Int, Color>, call: Call, number: Int) -> Released<Int>? {
+  match call {
+    :push(item) => shuffler.push(number, item.key, item.earlier, item.later)
+    :pop(key) => shuffler.pop(key)
+  }
 }
 
 // Makes each call with many generators, and compares what can come out with the model.
-fn expect_exact_draws(limits: Limits, calls: [Pushed?], seed: Int) {
+fn expect_exact_draws(limits: Limits, calls: [Call], seed: Int) {
   var shuffler = Shuffler<Int, Color>.new(limits, seed), held = List<Waiting>(), from = 0, to = 0
-  for call in calls + List.filled_by(limits.earlier, _ => none) {
-    if call is some(item) { held.push(Waiting { from, item }) }
+  for call in calls + List.filled_by(limits.earlier, _ => Call.pop(none)) {
+    if call is :push(item) { held.push(Waiting { from, item }) }
 
     var picks = Set<Int>()
 
@@ -212,13 +230,26 @@ fn expect_exact_draws(limits: Limits, calls: [Pushed?], seed: Int) {
     }
 
     returned = make_call(edit shuffler, call, from)
-    expect (returned is not none) == (held.size > if call is none { 0 } else { limits.earlier })
-    if call is not none { from += 1 }
+    expect (returned is not none) == match call {
+      :push(_) => held.size > limits.earlier
+      :pop(key) => held.any(other => key is none or other.item.key == key)
+    }
+
+    if call is :push(_) { from += 1 }
     released = returned else continue
-    expect picks
-      == Set.of(held.filter(next => could_go(next, to, held, limits)).map(next => next.from))
+    eligible = Set.of(held.filter(next => could_go(next, to, held, limits)).map(next => next.from))
+    rest = without(released.from, held)
+    if call is :pop(some(key)) {
+      oldest = held.first_where(other => other.item.key == key) else panic("the key is held")
+      expect picks.size == 1 and eligible.has_all(picks)
+      expect picks.has(oldest.from) == eligible.has(oldest.from)
+      expect fewest_to_close(key, to + 1, rest, limits) < fewest_to_close(key, to, held, limits)
+    } else {
+      expect picks == eligible
+    }
+
     expect picks.has(released.item) and released.from == released.item and released.to == to
-    held.retain(other => other.from != released.from)
+    held = rest
     to += 1
   }
 
@@ -231,7 +262,7 @@ test "with items' own limits, each draw is among exactly those that could go" (
   seed: Int,
   calls: List<Pushed?>,
 ) {
-  expect_exact_draws(Limits { earlier, later }, calls, seed)
+  expect_exact_draws(Limits { earlier, later }, calls.map(plain_call), seed)
 }
 
 test "the draws stay exact on a longer stream, whenever the first tight limit comes" {
@@ -243,6 +274,29 @@ test "the draws stay exact on a longer stream, whenever the first tight limit co
     key = Color.from_name(["red", "red", "green", "", ""][rng.below(5)])
     if at < first_tight { return Pushed { key, earlier: none, later: none } }
     Pushed { key, earlier: Small.of(rng.below(12)), later: Small.of(rng.below(12)) }
+  })
+
+  expect_exact_draws(limits, calls.map(plain_call), 1)
+}
+
+test "a pop by key gives the key's oldest item if it could go, and else wastes no place" (
+  earlier: Small,
+  later: Small,
+  seed: Int,
+  calls: List<Call>,
+) {
+  expect_exact_draws(Limits { earlier, later }, calls, seed)
+}
+
+test "pops by key stay exact on a longer stream, with the buffer mostly full" {
+  limits = Limits { earlier: each(2, 6), later: each(1, 3, 8, Int.max_value()) }
+  first_tight = each(0, 40, 400)
+  var rng = random.new(first_tight)
+  calls = List<Call>.filled_by(400, at => {
+    key = Color.from_name(["red", "red", "green", "blue", ""][rng.below(5)])
+    if rng.below(3) == 0 { return :pop(key) }
+    if at < first_tight { return :push(Pushed { key, earlier: none, later: none }) }
+    :push(Pushed { key, earlier: Small.of(rng.below(12)), later: Small.of(rng.below(12)) })
   })
 
   expect_exact_draws(limits, calls, 1)
