@@ -42,6 +42,24 @@ fn run_with_own_limits(later: Int) -> Int {
   out
 }
 
+// The same, for connections that are each closed by key. Half of them have limits that force other
+// items out first, and the keys that are asked for in between are never pushed.
+fn run_with_closes() -> Int {
+  var shuffler = Shuffler<Int, Int>.new(limits, 1), out = 0
+  for number in 0..count {
+    key = if number % 2 == 0 { some(number / 8) } else { none }
+    earlier = if number % 16 == 0 { some(500) } else { none }
+    if shuffler.push(number, key, earlier) is not none { out += 1 }
+    if shuffler.pop(key: -1 - number) is not none { panic("an unknown key released an item") }
+    if number % 8 == 7 {
+      while shuffler.pop(key: number / 8) is not none { out += 1 }
+    }
+  }
+
+  while shuffler.pop() is not none { out += 1 }
+  out
+}
+
 fn expect_all_out<E: Copy>(run: concurrent fn() -> Int fails E) {
   released = tasks.isolated(limits: tasks.Limits { memory: memory_limit }, () => run())
   if released != count { panic("{released} items came out, of {count}") }
@@ -50,4 +68,5 @@ fn expect_all_out<E: Copy>(run: concurrent fn() -> Int fails E) {
 fn main() {
   expect_all_out(() => run_stream())
   for later in [limits.later, Int.max_value()] { expect_all_out(() => run_with_own_limits(later)) }
+  expect_all_out(() => run_with_closes())
 }
