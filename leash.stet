@@ -328,6 +328,7 @@ fn scheduled_pick<Item: Owned, K: Key + Copy + Owned>(
   }
 
   prove schedule.entrants().has(from) and buffer.held.has(from)
+  proof link_is_forward(schedule, buffer, terms, from)
   schedule.remove(from, buffer.held[from].follower)
   from
 }
@@ -599,4 +600,19 @@ proof fn link_is_back<Item: Owned, K: Key + Copy + Owned>(
   } by {
     buffer.something_is_ahead(older, position)
   }
+}
+
+// The item that follows a held one is the next in its queue.
+proof fn link_is_forward<Item: Owned, K: Key + Copy + Owned>(
+  schedule: Schedule,
+  buffer: Buffer<Item, K>,
+  terms: [Terms],
+  position: Int,
+) {
+  require queues_are_keys(terms, buffer.arrivals), buffer.held.has(position)
+  require schedule.mirrors(terms, buffer.departures)
+
+  claim schedule.is_followed_by(position, buffer.held[position].follower)
+
+  prove every other: Int { schedule.has(other) == buffer.held.has(other) }
 }

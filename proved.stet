@@ -8,8 +8,9 @@ import ./leash { Limits, Meter, Places, Released, Shuffler, Terms }
 import ./places { out_of_places }
 import ./rules
 
-// An item to push, with any limits of its own, and how many times to pop before pushing it.
-pub data Step { item: Text, key: Text?, earlier: Places?, later: Places?, pops_before: Size }
+// An item to push, with any limits of its own, and the pops to make before pushing it. Each pop has
+// its key, or none if it's a plain one.
+pub data Step { item: Text, key: Text?, earlier: Places?, later: Places?, pops_before: List<Text?> }
 
 // Runs any stream through a shuffler, with pops at any points, and returns all that comes out.
 pub fn run(stream: [Step], limits: Limits, seed: i128) -> List<Released<Text>> {
@@ -54,10 +55,10 @@ pub fn run(stream: [Step], limits: Limits, seed: i128) -> List<Released<Text>> {
   for at, step in stream {
     invariant shuffler.limits == limits and is_in_step(shuffler, stream[..at], output)
 
-    for _ in 0..step.pops_before {
+    for key in step.pops_before {
       invariant shuffler.limits == limits and is_in_step(shuffler, stream[..at], output)
 
-      if shuffler.pop() is some(released) { output.push(released) }
+      if shuffler.pop(key) is some(released) { output.push(released) }
     }
 
     if shuffler.push(step.item, step.key, step.earlier, step.later) is some(released) {
@@ -94,7 +95,7 @@ spec fn is_in_step(shuffler: Shuffler<Text>, input: [Step], output: [Released<Te
     }
 }
 
-pub type Call = push(Text, Text?, Places?, Places?) | pop
+pub type Call = push(Text, Text?, Places?, Places?) | pop(Text?)
 
 // Makes any calls on a shuffler, and shows a meter all that comes out. The calls may stop anywhere,
 // so the claims are true at every moment of a stream.
@@ -108,7 +109,7 @@ pub fn measure(calls: [Call], limits: Limits, seed: i128) -> Meter {
 
     returned = match call {
       :push(item, key, earlier, later) => shuffler.push(item, key, earlier, later)
-      :pop => shuffler.pop()
+      :pop(key) => shuffler.pop(key)
     }
 
     if returned is some(released) { meter.record(released.from) }
@@ -116,6 +117,25 @@ pub fn measure(calls: [Call], limits: Limits, seed: i128) -> Meter {
 
   proof meter.memory_is_bounded(limits.later)
   meter
+}
+
+// Pops by a key until nothing is returned, as a caller does when a connection closes.
+pub fn close(edit shuffler: Shuffler<Text>, key: Text) {
+  // Every item that was ever pushed with the key has come out.
+  claim identical(shuffler.pushed(), (old shuffler).pushed())
+  claim every from, arrival in shuffler.pushed() {
+    if arrival.key == key { shuffler.order().has(from) }
+  }
+
+  claim shuffler.generator() == (old shuffler).generator()
+  claim never panics
+  claim terminates
+
+  while shuffler.pop(key) is not none {
+    invariant identical(shuffler.pushed(), (old shuffler).pushed())
+    invariant shuffler.generator() == (old shuffler).generator()
+    decreases shuffler.held()
+  }
 }
 
 // The draws are proved to be among the eligible items, which rules.stet finds by counting
