@@ -26,6 +26,14 @@ fn dispatch(edit depot: Depot) -> Released<Parcel>? {
   depot.pop()
 }
 
+fn collect(edit depot: Depot, customer: Customer) -> Released<Parcel>? {
+  claim if result is some(released) { is_on_time(released, depot.limits) }
+  claim (result is not none) == (old depot).holds_key(customer)
+  claim never panics
+
+  depot.pop(customer)
+}
+
 fn deliver(released: Released<Parcel>, edit meter: Meter) {
   claim if succeeds { meter.items == old meter.items + 1 }
 
@@ -40,6 +48,8 @@ fn main() {
     deliver(released, edit meter)
   }
 
+  regular = Customer { shop: "north", number: 1 }
+  while collect(edit depot, regular) is some(released) { deliver(released, edit meter) }
   while dispatch(edit depot) is some(released) { deliver(released, edit meter) }
   Console.print("{meter.items} parcels delivered")
 }
