@@ -35,14 +35,16 @@ fn main() {
 | `Shuffler<Item, K>.new(limits, seed)` | Makes a shuffler. `K` is the type of the keys, and is `Text` if you leave it out. |
 | `push(item, key, earlier, later)` | Takes the next item, with a key and limits of its own if you give them. Pushes return none until the buffer holds the stream's `earlier` items, and then each one releases an item. |
 | `pop()` | Releases an item without taking one, or returns none if nothing is held. Use it when the stream ends, or when it goes quiet and you don't want to wait. You can push again afterward. |
+| `pop(key)` | Releases the oldest held item with that key, or another item if that one would break a limit. It returns none if no held item has the key. See "Popping by key". |
 | `held()` | Says how many items are in the buffer. |
 
 A `Released` has the `item`, the place that it came `from` and the place that it went `to`. Places
 count from 0. The same seed, limits and calls give the same order. That order can be predicted, so
 don't rely on it to hide anything.
 
-Before each release, the shuffler looks ahead. It picks evenly among exactly those items that could
-come out next, with every held item still able to keep its limits and its key's order.
+Before each release, the shuffler looks ahead. Unless you pop by key, it picks evenly among exactly
+those items that could come out next, with every held item still able to keep its limits and its
+key's order.
 
 **Choosing limits.** It takes both limits to mix a stream. Set `later` to the longest delay that you
 can accept, and `earlier`, which is also the size of the buffer, to between a quarter and a half of
@@ -112,6 +114,59 @@ schedules every item, for as long as it lives:
 - The schedule takes about 200 to 500 bytes for each held item, where the buffer takes 85 for an Int.
   The stream's `earlier` bounds it, whatever the items' limits are.
 
+## Popping by key
+To get one key's items out now, as when a connection closes, pop by that key until it returns none.
+
+```stet
+import local/leash { Limits, Meter, Shuffler }
+
+fn close(connection: Text, edit shuffler: Shuffler<Text>, edit meter: Meter) {
+  // Pass on every item, since one may be from another connection.
+  while shuffler.pop(key: connection) is some(released) {
+    Console.print("{released.from} -> {released.to}: {released.item}")
+    meter.record(released.from)
+  }
+
+  Console.print("closed {connection}, with {shuffler.held()} still held")
+}
+
+fn main() {
+  var shuffler = Shuffler<Text>.new(Limits { earlier: 8, later: 20 }, seed: 7), meter = Meter()
+
+  // The buffer has room for all six, so these pushes release nothing.
+  _ = shuffler.push("cy says hi", key: "cy")
+  _ = shuffler.push("ann says hi", key: "ann")
+  _ = shuffler.push("beat", later: 1)  // It has to be out by place 3.
+  _ = shuffler.push("bo says hi", key: "bo")
+  _ = shuffler.push("ann says bye", key: "ann")
+  _ = shuffler.push("bo says bye", key: "bo")
+  close("ann", edit shuffler, edit meter)
+  close("bo", edit shuffler, edit meter)
+}
+```
+```output
+1 -> 0: ann says hi
+4 -> 1: ann says bye
+closed ann, with 4 still held
+3 -> 2: bo says hi
+2 -> 3: beat
+5 -> 4: bo says bye
+closed bo, with 1 still held
+```
+
+- **Limits still hold, so you may be given an item that doesn't have the key,** like the beat above. That
+  happens only when the key's oldest item can't take the next place, because it's too early for that
+  item or because others need the place. The loop releases as few others as the limits allow. That can
+  be much of the buffer, if the key's item has a small `earlier` or many items are at their deadlines.
+- The seed plays no part, and no random number is used up.
+- If no held item has the key, it returns none and changes nothing. An item without a key never matches,
+  and `pop(key: none)` is a plain pop.
+- As after any pop, pushes release nothing until the buffer is full again. The key may be used again at
+  once.
+
+It doesn't search the buffer, and takes about as long as a plain pop. Pushing 200,000 items and then
+closing their 100,000 keys takes about 50 ms, or 150 ms if the items have limits of their own.
+
 ## The meter
 Pass each released item's `from` to `record`, starting with the first, and read the figures at any
 time. It can measure any other reordering too. It fails with `Repeated` if it's given a place twice.
@@ -151,23 +206,30 @@ ns with one of 1,000,000. A meter makes it three to seven times as long, and its
 proportion to `later`.
 
 ## What's proved
-For any limits, seed and keys, any limits on single items, and any mix of pushes and pops (proved.stet):
+For any limits, seed and keys, any limits on single items, and any mix of pushes, plain pops and pops by
+key (proved.stet):
 - Every item comes out exactly once, if you pop until nothing is left.
 - It comes out within the stream's limits, and within its own.
 - Items that share a key come out in the order that they went in.
 - A meter that's given each released item, from the first, never fails, and stores at most
   3 × `later` + 2 entries between calls.
+- Popping by a key until it returns none comes to an end, and by then all of that key's items are out.
 
 Of each push and pop (leash.stet):
 - No pick leaves another item unable to meet its limits. Some order of the items that are still held
   keeps every limit and every key's order.
-- No item is kept out of the draw without need. If several pushed items could come out next in such an
-  order, each is in the draw once, and the generator's next number picks among them.
+- A push or a plain pop keeps no item out of the draw without need. If several pushed items could come
+  out next in such an order, each is in the draw once, and the generator's next number picks among them.
+- A pop by key releases the oldest held item with that key, if it could come out next in such an order.
+  Otherwise it releases an item that doesn't have the key. Either way, it leaves the generator alone.
+- A pop by key returns none exactly when no held item has that key. A pop that returns none changes
+  nothing.
 - A push takes its item whatever its limits, and releases one exactly when the buffer was full.
 - The generator starts from the seed, and nothing but a draw changes it.
 - Between calls, the shuffler holds at most `earlier` items, and remembers no keys but theirs. Its
   schedule stores at most 17 × (`earlier` + 1) entries, where `earlier` is the stream's.
-- `pop` releases an item whenever one is held, so neither keys nor tight limits can stall the stream.
+- A plain pop releases an item whenever one is held, so neither keys nor tight limits can stall the
+  stream.
 - The call ends, and doesn't panic before the stream has had 2^56 items.
 
 Of a meter, whatever order it's shown (meter.stet):
@@ -187,14 +249,17 @@ that calls it, as test/importers/parcels.stet does.
   to 50.
 - Every allowed order can come out, for streams of five items, and for repeated bursts of four.
 - A seed repeats its order, and limits that are no tighter than the stream's don't change it.
+- Closing a key releases the fewest other items that it can, and the seed doesn't affect which, in
+  buffers of up to six.
+- A buffer of 200,000 is filled and then emptied by key in under five seconds, in five patterns.
 - `pairs_in_order`, `neighbors_kept` and `mean_distance` agree with a plain count.
 - Six million short texts go through a shuffler and a meter in 1 MiB, with limits of 1,000 and 4,000.
-  So do six million Ints with limits of their own, without a meter.
+  So do six million Ints with limits of their own, with or without pops by key, and with no meter.
 - A million items with limits of their own take under ten seconds at 10,000/40,000, in five patterns.
 - The table and the advice under "Choosing limits" are true, for one seed. So are the figures for an
   urgent item in every hundred.
-- Both examples above, and a program with types and claims of its own, can each be released from a new
-  project that adds this package. The second example prints what's shown.
+- The three examples above, and a program with types and claims of its own, can each be released from a
+  new project that adds this package. The second and third examples print what's shown.
 
 The other speeds and sizes above were measured by hand, and nothing checks them.
 

@@ -15,3 +15,6 @@ test "$(grep -c ' -> [0-5]: .* signs ' "$scratch/printed")" -eq 6
 
 block 2 | release own_limits >"$scratch/printed"
 block 3 | cmp - "$scratch/printed"
+
+block 4 | release pop_by_key >"$scratch/printed"
+block 5 | cmp - "$scratch/printed"
