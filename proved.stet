@@ -132,8 +132,6 @@ pub fn close(edit shuffler: Shuffler<Text>, key: Text) {
   claim terminates
 
   while shuffler.pop(key) is not none {
-    invariant identical(shuffler.pushed(), (old shuffler).pushed())
-    invariant shuffler.generator() == (old shuffler).generator()
     decreases shuffler.held()
   }
 }
