@@ -216,16 +216,16 @@ key (proved.stet):
 - Popping by a key until it returns none comes to an end, and by then all of that key's items are out.
 
 Of each push and pop (leash.stet):
-- No pick leaves another item unable to meet its limits. Some order of the items that are still held
-  keeps every limit and every key's order.
-- A push or a plain pop keeps no item out of the draw without need. If several pushed items could come
-  out next in such an order, each is in the draw once, and the generator's next number picks among them.
-- A pop by key releases the oldest held item with that key, if it could come out next in such an order.
-  Otherwise it releases an item that doesn't have the key. Either way, it leaves the generator alone.
+- Only an eligible item is released. An item is eligible if it can take the next place, and the other
+  held items can then follow in some order, with every limit and every key's order kept.
+- When a push or a plain pop has several eligible items, each is in the draw once, and the next random
+  number picks among them.
+- A pop by key releases the oldest held item with that key, if that item is eligible. Otherwise it
+  releases an item that doesn't have the key. Either way, it uses no random number.
 - A pop by key returns none exactly when no held item has that key. A pop that returns none changes
   nothing.
 - A push takes its item whatever its limits, and releases one exactly when the buffer was full.
-- The generator starts from the seed, and nothing but a draw changes it.
+- The random numbers come from the seed, and nothing but a draw uses one.
 - Between calls, the shuffler holds at most `earlier` items, and remembers no keys but theirs. Its
   schedule stores at most 17 × (`earlier` + 1) entries, where `earlier` is the stream's.
 - A plain pop releases an item whenever one is held, so neither keys nor tight limits can stall the
@@ -238,11 +238,13 @@ Of a meter, whatever order it's shown (meter.stet):
   panic before it has had 2^56 items.
 
 **Where the proofs stop.** They assume that memory doesn't run out, and that Stet's collections and its
-`random` and `sorted` packages keep their claims. They don't say that the generator's numbers are even.
-The bounds on memory count entries in the collections that are there today, and not bytes. The shuffler
-is generic. Its rules for a whole stream are proved for items and keys of Text, and those for each call
-also for Int and a few other types. To have them proved for yours, put a claim on your own function
-that calls it, as test/importers/parcels.stet does.
+`random` and `sorted` packages keep their claims. They don't say that the random numbers are even.
+The bounds on memory count entries in the collections that are there today, and not bytes.
+
+The shuffler's rules for a whole stream are proved for items and keys of Text, and those for each call
+also for Int and a few other types. To have a rule proved for your own types, state it as a claim on
+your function that calls the shuffler, as test/importers/parcels.stet does. Your release proves only
+those of this package's claims that yours need.
 
 **Only tested:**
 - Picks are even when nothing is due, in buffers of up to 300, and among urgent items, in groups of up
@@ -266,4 +268,5 @@ The other speeds and sizes above were measured by hand, and nothing checks them.
 **Checked at run time:** a negative limit, the stream's or an item's, causes a panic, as does a
 recorded place that's negative or above 2^56. So does pushing or recording more than 2^56 items, which
 would take over 20 years at 100 million a second. For that reason, code under `must not panic` can't
-call `push` or `record`.
+call `push` or `record`. It can't call `pop` either, since Stet refuses that despite the proof above.
+`must only panic explicitly` allows all three.
