@@ -38,3 +38,41 @@ For the owner to decide:
 4. **Code under `must not panic` can't call `pop`,** though `pop` is proved never to panic. A release of
    `var s = Shuffler<Text>.new(limits, 1)` and then `s.pop()` is refused, with "`pop` may panic". It was
    so before pops by key too. README.md named only `push` and `record`, and I'm adding `pop` there.
+
+## 2027-01-08, at 8a95413
+**No bug found.** This one looked where the review above didn't.
+
+What I tried:
+- Older versions. 20,000 random streams with keys and plain pops give the same orders and figures as at
+  b1903dd, 8600de0 and 4bdc1e0. With items' own limits they match 4bdc1e0, the last before pops by key.
+  The benchmark is about as fast as then, and a caller that passes `Shuffler.pop` as a function still works.
+- Other targets. 3,000 streams with both kinds of pop, and limits and keys near 2^31, 2^53 and 2^63, give
+  the same output in native, development, JavaScript and Wasm builds.
+- Related seeds: consecutive, negative, multiples of 2^32, and clock readings. Over 600,000 of each, the
+  120 orders of five items were even, with and without limits of their own.
+- Other callers: 200 tasks that share one shuffler and each close their key, items with a cleanup (each
+  ran once, and none early), a package that wraps this one for JavaScript and Python, and an importer
+  that proves proved.stet's rules for a whole stream, for Int items and record keys. All were released.
+- Single pushes into a buffer of a million, in seven patterns of limits. The slowest took 0.75 seconds.
+- How well the other items mix when keys are busy or close often (1 and 2, below).
+
+For the owner to decide:
+1. **If most items leave by closes, the rest aren't shuffled at all.** At 1,000/4,000, with seed 7, repeat
+   this 100,000 times: push nine items with a new key, push one with no key, and close the key. The buffer
+   never fills, so nothing is ever drawn. All 99,555 keyless items that come out are exactly 4,000 places
+   late and in their original order, and 99,555 of the closes hand one over. With four items to a key
+   the buffer does fill, but 98.5% of the keyless ones still follow their neighbor among those, against
+   0.5% with no closes. The ticket's rules and the limits force this. But its aim was not to spoil the mix
+   for the rest, and README.md doesn't warn of it.
+2. **One busy key nearly stops the other items from mixing, and `mean_distance` hides it.** At 1,000/4,000,
+   with seed 7, push a million items, and give every fourth the same key. Among themselves, the keyless
+   items move 3 places on average, against 549 if no item has a key. Yet the meter's mean distance
+   doubles, from 732 to 1,492, and it says that only 8% of neighbors are kept. Those figures are true, and
+   the draw is even, as rule 4 asks. README.md says only that keys restrict the mixing, and to use the meter.
+3. **Closing by a key that's none empties the whole buffer.** If `names.get(id)` finds nothing, then
+   popping by `key: names.get(id)` until it returns none lets out all 1,000 items of ten other
+   connections. It compiles, and README.md does say that `pop(key: none)` is a plain pop. An unknown key
+   releases nothing, so a caller may expect that here too.
+4. **The schedule can take more than README.md's "about 200 to 500 bytes" for each held item.** At
+   530,000/2,120,000, with `later: 0` on every item, the program peaked at 812 bytes for each, against 104
+   with plain items. So the schedule took about 700. It's still bounded by `earlier`.
