@@ -136,6 +136,16 @@ pub fn close(edit shuffler: Shuffler<Text>, key: Text) {
   }
 }
 
+// Pops by the key that a lookup found, if it found one.
+pub fn pop_by_lookup(edit shuffler: Shuffler<Text>, found: Text?) -> Released<Text>? {
+  // A connection that has nothing held costs the others nothing.
+  claim if found is not some(key) or not (old shuffler).holds_key(key) {
+    result is none and identical(shuffler, old shuffler)
+  }
+
+  shuffler.pop(key: if found is some(key) { key } else { none })
+}
+
 // The draws are proved to be among the eligible items, which rules.stet finds by counting
 // deadlines. These two show that the counting is right, since an item is eligible exactly when
 // some order of all the items so far has it next, and keeps every limit and every key's order.

@@ -77,6 +77,24 @@ test "pops by a key that isn't held leave a seed's order alone" {
   expect order == "ebhijkalcmdfrsnpgtoxvuwyzq"
 }
 
+data Connection { key: Text }
+
+// test/missing_key.sh has the ways of writing one that don't compile.
+test "a key that turns out to be missing releases nothing, however it's written" (seed: Int) {
+  var shuffler = Shuffler<Text>.new(roomy, seed)
+  expect shuffler.push("a", key: "k", later: each(20, 3)) is none and shuffler.push("b") is none
+  connections = Map.of_pairs([(1, Connection { key: "k" })])
+  keys = Map<Int, Text>.of_pairs([(1, "k")])
+  returned = match each(0..3) {
+    0 => shuffler.pop(key: connections.get(2)?.key)
+    1 => shuffler.pop(key: keys.get(2) else none)
+    else => shuffler.pop(key: if keys.has(2) { keys[2] } else { none })
+  }
+
+  expect returned is none and shuffler.held() == 2
+  expect shuffler.pop(key: connections.get(1)?.key) == out("a", from: 0, to: 0)
+}
+
 // In the rest, the key's oldest item would break a limit by going next.
 
 test "an item that's due by the stream's limit goes ahead of the key's" (seed: Int) {
