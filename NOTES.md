@@ -1,18 +1,16 @@
 # Notes
 
 ## Open questions
-- **May a pop by key break a limit?** The ticket has it put the key's oldest item in the next place.
-  That can be too early for the item's own `earlier`, or take a place that another item needs. At 2/1,
-  push a, then b and c with key k. If that last push releases b, then a has to go next, and not c. The
-  ticket doesn't lift rule 2, and rule 9 forbids returning nothing. So in just those cases, **a pop by
-  key releases another item,** which may have any other key or none. Calling until it returns nothing
-  still gets all of the key's items out. If you'd rather break the limits, rule 2 has to change, and so
-  does the bound on a meter's memory.
+- **Does anyone pop by a key whose own type is optional,** as in `Shuffler<Item, Int?>`? The ticket
+  has pops with a real key work as they're written, but Stet can't tell such a key from a missing one,
+  so rule 11 wins. `pop(key: 3)` still works. `pop(key: some(key))` doesn't compile if `key` is an
+  `Int?`, and `pop(key: some(none))` releases nothing. Both need two more `some`s.
 
 ## Rules that must always hold
 1. Every item that I put in comes out exactly once, for any mix of pushes, plain pops and pops by
    key. None is turned away because its limits are tight.
 2. No item comes out more places earlier or later than I allowed, by its own limits or the stream's.
+   A pop by key never breaks a limit either.
 3. Items that share a key come out in the order that they went in.
 4. A random pick never forces another item to miss its limit, and no item is kept out of the draw
    without need. The draw is even among the rest.
@@ -25,6 +23,8 @@
 9. A pop by key returns nothing only when no item with that key is held, and then changes nothing.
 10. A pop by key releases the oldest held item with that key, whenever rule 2 allows. The seed plays no
     part in it.
+11. A pop that's given a key which may be missing never turns into a plain pop. Either it doesn't
+    compile, or it returns nothing and changes nothing when the key is missing.
 
 ## Other rules
 - A push into a full buffer may release the very item that was pushed.

@@ -159,8 +159,13 @@ closed bo, with 1 still held
   item or because others need the place. The loop releases as few others as the limits allow. That can
   be much of the buffer, if the key's item has a small `earlier` or many items are at their deadlines.
 - The seed plays no part, and no random number is used up.
-- If no held item has the key, it returns none and changes nothing. An item without a key never matches,
-  and `pop(key: none)` is a plain pop.
+- If no held item has the key, it returns none and changes nothing. An item without a key never matches.
+- **A key that's missing never makes a plain pop.** An optional, as in `pop(key: keys.get(id))`, doesn't
+  compile, so unwrap it first with `if keys.get(id) is some(key)`. A key that comes to none in the call, as
+  `connections.get(id)?.key` may, releases nothing, and so does `pop(key: none)`.
+- The key's type shows as `K???`, which is how that's done. Don't wrap a key yourself, since
+  `some(some(none))` stands for one that's left out. Only if `K` is itself optional, write
+  `some(some(some(key)))`.
 - As after any pop, pushes release nothing until the buffer is full again. The key may be used again at
   once.
 
@@ -222,8 +227,8 @@ Of each push and pop (leash.stet):
   number picks among them.
 - A pop by key releases the oldest held item with that key, if that item is eligible. Otherwise it
   releases an item that doesn't have the key. Either way, it uses no random number.
-- A pop by key returns none exactly when no held item has that key. A pop that returns none changes
-  nothing.
+- A pop by key returns none exactly when no held item has that key, and a pop by a key of none always
+  does. A pop that returns none changes nothing.
 - A push takes its item whatever its limits, and releases one exactly when the buffer was full.
 - The random numbers come from the seed, and nothing but a draw uses one.
 - Between calls, the shuffler holds at most `earlier` items, and remembers no keys but theirs. Its
@@ -253,6 +258,7 @@ those of this package's claims that yours need.
 - A seed repeats its order, and limits that are no tighter than the stream's don't change it.
 - Closing a key releases the fewest other items that it can, and the seed doesn't affect which, in
   buffers of up to six.
+- A pop by an optional key doesn't compile, in five ways of writing one.
 - A buffer of 200,000 is filled and then emptied by key in under five seconds, in five patterns.
 - `pairs_in_order`, `neighbors_kept` and `mean_distance` agree with a plain count.
 - Six million short texts go through a shuffler and a meter in 1 MiB, with limits of 1,000 and 4,000.

@@ -25,6 +25,13 @@ pub data Limits { earlier: Places, later: Places }
 // An item, with its places in the input and in the output. Both count from 0.
 pub data Released<Item> { item: Item, from: Size, to: Size }
 
+// What `pop` takes as its key. Pass a K, and Stet wraps it.
+//
+// The layers keep a key that's missing apart from one that's left out, which is `some(some(none))`.
+// Stet never wraps an optional, so it refuses a `K?`, and the `K??` from a table of optional keys.
+// A chain or a branch that comes to none gives the outermost none, which matches no item.
+pub type PopKey<K> = K???
+
 // K is the type of the keys. It can be left out if they're Text, or if there are none.
 pub type Shuffler<Item: Owned, K: Key + Copy + Owned = Text> {
   pub readonly limits: Limits,
@@ -136,26 +143,32 @@ pub fn Shuffler.push(
 // Given a key, it releases the oldest held item with that key, or returns none if there isn't one.
 // Limits still hold. If that item can't take the next place without breaking one, its own or
 // another's, an item that doesn't have the key is released instead. So call it until it returns
-// none, and pass on all that it gives you.
-pub fn Shuffler.pop(edit self, key: K? = none) -> Released<Item>? {
+// none, and pass on all that it gives you. A key of none releases nothing.
+pub fn Shuffler.pop(edit self, key: PopKey<K> = some(some(none))) -> Released<Item>? {
+  spec is_plain = key is some(some(none))
+
   claim @limits == old @limits
     and identical(@pushed(), (old self).pushed())
     and @terms() == (old self).terms()
-  claim if key is none { (result is none) == ((old self).held() == 0) }
-  claim if key is some(chosen) { (result is not none) == (old self).holds_key(chosen) }
+  claim (result is not none) == match key {
+    some(some(some(chosen))) => (old self).holds_key(chosen)
+    else => is_plain and (old self).held() > 0
+  }
+
   claim @has_released(result, (old self).order())
-  claim if key is none and result is some(released) { @drew_fairly(released.from, old self) }
-  claim if key is some(chosen) and result is some(released) {
+  claim if is_plain and result is some(released) { @drew_fairly(released.from, old self) }
+  claim if key is some(some(some(chosen))) and result is some(released) {
     (old self).gives_for_key(chosen, released.from)
   }
 
-  claim if result is none or key is not none { @generator() == (old self).generator() }
+  claim if result is none or not is_plain { @generator() == (old self).generator() }
   claim if result is none { identical(self, old self) }
   claim never panics
   claim terminates
 
   if @buffer.held.is_empty() { return none }
-  wanted = if key is some(chosen) { some(try @buffer.oldest_with(chosen)) } else { none }
+  some(some(given)) = key else return none
+  wanted = if given is some(chosen) { some(try @buffer.oldest_with(chosen)) } else { none }
   release(edit @buffer, edit @schedule, @limits, wanted, edit @rng, @promised)
 }
 

@@ -15,6 +15,11 @@ fn shuffled(keys: [Color?], limits: Limits, seed: Int) -> List<Int> {
 
 fn no_keys(count: Size) -> List<Color?> { List.filled_by(count, _ => none) }
 
+// Pops by the color, or makes a plain pop if there's none.
+fn pop_any<Item: Owned>(edit shuffler: Shuffler<Item, Color>, key: Color?) -> Released<Item>? {
+  if key is some(color) { shuffler.pop(color) } else { shuffler.pop() }
+}
+
 // The rules, in the words of SPEC.md.
 fn is_allowed(order: [Int], keys: [Color?], limits: Limits) -> Bool {
   if order.sorted() != List.filled_by(keys.size, i => i) { return false }
@@ -40,7 +45,7 @@ test "the rules hold however pushes and pops are mixed" (
         keys.push(key)
         shuffler.push("item {keys.size - 1}", key)
       }
-      :pop(key) => shuffler.pop(key)
+      :pop(key) => pop_any(edit shuffler, key)
     }
 
     if returned is some(released) { output.push(released) }
@@ -211,7 +216,7 @@ fn plain_call(item: Pushed?) -> Call {
 fn make_call(edit shuffler: Shuffler<Int, Color>, call: Call, number: Int) -> Released<Int>? {
   match call {
     :push(item) => shuffler.push(number, item.key, item.earlier, item.later)
-    :pop(key) => shuffler.pop(key)
+    :pop(key) => pop_any(edit shuffler, key)
   }
 }
 

@@ -4,13 +4,19 @@
 // builds check the generic code again without the claims that rule its guards out.
 must only panic explicitly
 
-import ./leash { Limits, Meter, Places, Released, Shuffler, Terms }
+import ./leash { Limits, Meter, Places, PopKey, Released, Shuffler, Terms }
 import ./places { out_of_places }
 import ./rules
 
-// An item to push, with any limits of its own, and the pops to make before pushing it. Each pop has
-// its key, or none if it's a plain one.
-pub data Step { item: Text, key: Text?, earlier: Places?, later: Places?, pops_before: List<Text?> }
+// An item to push, with any limits of its own, and the pops to make before pushing it. A pop may be
+// plain, or have a key, or have one that's missing.
+pub data Step {
+  item: Text,
+  key: Text?,
+  earlier: Places?,
+  later: Places?,
+  pops_before: List<PopKey<Text>>,
+}
 
 // Runs any stream through a shuffler, with pops at any points, and returns all that comes out.
 pub fn run(stream: [Step], limits: Limits, seed: i128) -> List<Released<Text>> {
@@ -95,7 +101,7 @@ spec fn is_in_step(shuffler: Shuffler<Text>, input: [Step], output: [Released<Te
     }
 }
 
-pub type Call = push(Text, Text?, Places?, Places?) | pop(Text?)
+pub type Call = push(Text, Text?, Places?, Places?) | pop(PopKey<Text>)
 
 // Makes any calls on a shuffler, and shows a meter all that comes out. The calls may stop anywhere,
 // so the claims are true at every moment of a stream.

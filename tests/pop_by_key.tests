@@ -5,8 +5,14 @@ const roomy = Limits { earlier: 5, later: 20 }
 
 fn out(item: Str, from: Size, to: Size) -> Released<Text> { Released { item, from, to } }
 
-// Pops until nothing is returned, and lists the items.
-fn pop_all(edit shuffler: Shuffler<Text>, key: Text? = none) -> Text {
+// These two pop until nothing is returned, and list the items.
+fn pop_all(edit shuffler: Shuffler<Text>) -> Text {
+  var order = ""
+  while shuffler.pop() is some(released) { order.add(released.item) }
+  order
+}
+
+fn close(edit shuffler: Shuffler<Text>, key: Text) -> Text {
   var order = ""
   while shuffler.pop(key) is some(released) { order.add(released.item) }
   order
@@ -95,6 +101,30 @@ test "a key that turns out to be missing releases nothing, however it's written"
   expect shuffler.pop(key: connections.get(1)?.key) == out("a", from: 0, to: 0)
 }
 
+test "a real key may be a literal, a Str, a Text or wrapped in some" {
+  var shuffler = Shuffler<Text>.new(roomy, 7)
+  expect shuffler.push("a") is none and shuffler.push("b", key: "k") is none
+  borrowed: Str = "k"
+  owned: Text = "k"
+  returned = match each(0..4) {
+    0 => shuffler.pop("k")
+    1 => shuffler.pop(borrowed)
+    2 => shuffler.pop(owned)
+    else => shuffler.pop(some(owned))
+  }
+
+  expect returned == out("b", from: 1, to: 0)
+}
+
+test "none can be a real key, if the type of the keys is optional" {
+  var shuffler = Shuffler<Text, Int?>.new(roomy, 7)
+  expect shuffler.push("a") is none and shuffler.push("b", key: some(none)) is none
+  expect shuffler.push("c", key: 3) is none
+  expect shuffler.pop(key: none) is none and shuffler.pop(key: some(none)) is none
+  expect shuffler.pop(key: some(some(some(none)))) == out("b", from: 1, to: 0)
+  expect shuffler.pop(key: 3) == out("c", from: 2, to: 1)
+}
+
 // In the rest, the key's oldest item would break a limit by going next.
 
 test "an item that's due by the stream's limit goes ahead of the key's" (seed: Int) {
@@ -102,14 +132,14 @@ test "an item that's due by the stream's limit goes ahead of the key's" (seed: I
   expect shuffler.push("a") is none
   expect shuffler.push("b", key: "k") is none and shuffler.push("c", key: "k") is none
   expect shuffler.push("d") is none
-  expect pop_all(edit shuffler, key: "k") == "bac" and shuffler.held() == 1
+  expect close(edit shuffler, "k") == "bac" and shuffler.held() == 1
 }
 
 test "items that have no place to spare go ahead of the key's, before any is due" (seed: Int) {
   var shuffler = Shuffler<Text>.new(roomy, seed)
   expect shuffler.push("a", later: 1) is none and shuffler.push("b", key: "j", later: 0) is none
   expect shuffler.push("c") is none and shuffler.push("d", key: "k") is none
-  expect pop_all(edit shuffler, key: "k") == "abd" and shuffler.held() == 1
+  expect close(edit shuffler, "k") == "abd" and shuffler.held() == 1
 }
 
 test "others fill the places that are too early for the key's item" (seed: Int) {
@@ -119,5 +149,5 @@ test "others fill the places that are too early for the key's item" (seed: Int) 
   expect shuffler.push("d", key: "k", earlier: 1) is none
 
   // If c weren't used as a filler, it would need d's first place.
-  expect pop_all(edit shuffler, key: "k") == "cad" and shuffler.held() == 1
+  expect close(edit shuffler, "k") == "cad" and shuffler.held() == 1
 }
