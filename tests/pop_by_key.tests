@@ -125,6 +125,17 @@ test "none can be a real key, if the type of the keys is optional" {
   expect shuffler.pop(key: 3) == out("c", from: 2, to: 1)
 }
 
+test "closes that release only their own items keep a seed's order" {
+  var shuffler = Shuffler<Text>.new(roomy, 7), order = ""
+  for letter in "abcdefghijklmnopqrstuvwxyz".chars {
+    key: Text? = if letter is 'a' | 'e' | 'i' | 'o' | 'u' { "k" } else { none }
+    if shuffler.push("{letter}", key) is some(released) { order.add(released.item) }
+    if letter is 'j' | 'v' { order.add(close(edit shuffler, "k")) }
+  }
+
+  expect order + pop_all(edit shuffler) == "dbhfjaeincokplmuvqsgwrtxyz"
+}
+
 // In the rest, the key's oldest item would break a limit by going next.
 
 test "an item that's due by the stream's limit goes ahead of the key's" (seed: Int) {
@@ -133,6 +144,13 @@ test "an item that's due by the stream's limit goes ahead of the key's" (seed: I
   expect shuffler.push("b", key: "k") is none and shuffler.push("c", key: "k") is none
   expect shuffler.push("d") is none
   expect close(edit shuffler, "k") == "bac" and shuffler.held() == 1
+}
+
+test "a close ends with its key's last item, if nothing else is held" (seed: Int) {
+  var shuffler = Shuffler<Text>.new(Limits { earlier: 5, later: 1 }, seed)
+  expect shuffler.push("a") is none
+  expect shuffler.push("b", key: "k") is none and shuffler.push("c", key: "k") is none
+  expect close(edit shuffler, "k") == "bac" and shuffler.held() == 0
 }
 
 test "items that have no place to spare go ahead of the key's, before any is due" (seed: Int) {
@@ -150,4 +168,52 @@ test "others fill the places that are too early for the key's item" (seed: Int) 
 
   // If c weren't used as a filler, it would need d's first place.
   expect close(edit shuffler, "k") == "cad" and shuffler.held() == 1
+}
+
+test "a pressed item fills one of those places, so the close takes no more" (seed: Int) {
+  var shuffler = Shuffler<Text>.new(roomy, seed)
+  expect shuffler.push("a") is none and shuffler.push("b", later: 1) is none
+  expect shuffler.push("c") is none and shuffler.push("d", key: "k", earlier: 1) is none
+  expect close(edit shuffler, "k") is "abd" | "bad" | "bcd" | "cbd"
+}
+
+test "the items that fill those places are drawn evenly" {
+  var orders = Map<Text, Int>()
+  for seed in 0..6000 {
+    var shuffler = Shuffler<Text>.new(roomy, seed)
+    for item in ["a", "b", "c"] { expect shuffler.push(item) is none }
+    expect shuffler.push("d", key: "k", earlier: 1) is none
+    first = shuffler.pop(key: "k") else panic("d is held")
+    second = shuffler.pop(key: "k") else panic("d is held")
+    expect shuffler.pop(key: "k") == out("d", from: 3, to: 2) and shuffler.pop(key: "k") is none
+    orders.increment(first.item + second.item)
+  }
+
+  // Each count should be 1000, with a standard deviation of 29.
+  expect orders.keys().sorted() == ["ab", "ac", "ba", "bc", "ca", "cb"]
+  expect orders.all((_, count) => 900 <= count <= 1100)
+}
+
+// Pushes the numbers up to `last`, which has a key and can't go until 989 held items have. Then it
+// closes that key, and returns the percentage of the steps among those items that go downward.
+fn percent_downward(last: Int, seed: Int) -> F64 {
+  var shuffler = Shuffler<Int>.new(Limits { earlier: 1000, later: 4000 }, seed), order = List<Int>()
+  for number in 0..last { _ = shuffler.push(number) }
+  _ = shuffler.push(last, key: "k", earlier: 10)
+  while shuffler.pop(key: "k") is some(released) {
+    expect released.item != last or released.to == last - 10
+    order.push(released.item)
+  }
+
+  expect order.pop() == last and order.size == 989
+  100.0 * F64(List.filled_by(988, at => order[at + 1] < order[at]).count(is_down => is_down))
+    / 988.0
+}
+
+test "a close that lets out most of the buffer shuffles it" {
+  expect 45.0 <= percent_downward(last: 999, seed: each(1..=20)) <= 55.0
+}
+
+test "a close in mid-stream shuffles what it lets out too" {
+  expect 40.0 <= percent_downward(last: 20_000, seed: 7) <= 55.0
 }
