@@ -161,7 +161,19 @@ pub fn Shuffler.pop(edit self, key: PopKey<K> = some(some(none))) -> Released<It
     (old self).gives_for_key(chosen, released.from)
   }
 
-  claim if result is none or not is_plain { @generator() == (old self).generator() }
+  // The key's own item takes no draw. Another is drawn as in a plain pop, unless a pressed one can
+  // go.
+  claim if key is some(some(some(chosen))) and result is some(released) {
+    if (old self).holds(released.from, chosen) {
+      @generator() == (old self).generator()
+    } else if rules.is_pressed_eligible(@terms(), (old self).order()) {
+      rules.is_pressed(released.from, @terms()) and @generator() == (old self).generator()
+    } else {
+      @drew_fairly(released.from, old self)
+    }
+  }
+
+  claim if result is none { @generator() == (old self).generator() }
   claim if result is none { identical(self, old self) }
   claim never panics
   claim terminates

@@ -206,6 +206,16 @@ fn fewest_to_close(key: Color, to: Int, held: [Waiting], limits: Limits) -> Int 
   1 + (rests.min() else panic("some item can always go"))
 }
 
+// Whether an item's last allowed place, or that of a younger one with its key, is no later than the
+// place where the newest item went in.
+fn is_pressed(next: Waiting, newest: Int, held: [Waiting], limits: Limits) -> Bool {
+  held.any(other => {
+    is_behind = next.item.key is some(key) and other.item.key == key and other.from > next.from
+    allowed = min(other.item.later else limits.later, limits.later)
+    (other.from == next.from or is_behind) and allowed <= newest - other.from
+  })
+}
+
 type Call = push(Pushed) | pop(Color?)
 
 // A push of the item, or a plain pop if there's none.
@@ -219,6 +229,9 @@ fn make_call(edit shuffler: Shuffler<Int, Color>, call: Call, number: Int) -> Re
     :pop(key) => pop_any(edit shuffler, key)
   }
 }
+
+// The random number that the shuffler would use next.
+fn next_number(shuffler: Shuffler<Int, Color>) -> Int { rules.roll(shuffler.rng, 1 << 60).0 }
 
 // Makes each call with many generators, and compares what can come out with the model.
 fn expect_exact_draws(limits: Limits, calls: [Call], seed: Int) {
@@ -234,6 +247,7 @@ fn expect_exact_draws(limits: Limits, calls: [Call], seed: Int) {
       if make_call(edit trial, call, from) is some(released) { picks.add(released.item) }
     }
 
+    number_before = next_number(shuffler)
     returned = make_call(edit shuffler, call, from)
     expect (returned is not none) == match call {
       :push(_) => held.size > limits.earlier
@@ -243,18 +257,28 @@ fn expect_exact_draws(limits: Limits, calls: [Call], seed: Int) {
     if call is :push(_) { from += 1 }
     released = returned else continue
     eligible = Set.of(held.filter(next => could_go(next, to, held, limits)).map(next => next.from))
-    rest = without(released.from, held)
     if call is :pop(some(key)) {
       oldest = held.first_where(other => other.item.key == key) else panic("the key is held")
-      expect picks.size == 1 and eligible.has_all(picks)
-      expect picks.has(oldest.from) == eligible.has(oldest.from)
-      expect fewest_to_close(key, to + 1, rest, limits) < fewest_to_close(key, to, held, limits)
+      pressed =
+        held.filter(next => eligible.has(next.from) and is_pressed(next, from - 1, held, limits))
+      if eligible.has(oldest.from) {
+        expect picks == Set.of([oldest.from]) and next_number(shuffler) == number_before
+      } else if pressed.is_empty() {
+        expect picks == eligible
+      } else {
+        expect picks.size == 1 and pressed.any(next => picks.has(next.from))
+      }
+
+      fewest = fewest_to_close(key, to, held, limits)
+      for pick in picks {
+        expect fewest_to_close(key, to + 1, without(pick, held), limits) < fewest
+      }
     } else {
       expect picks == eligible
     }
 
     expect picks.has(released.item) and released.from == released.item and released.to == to
-    held = rest
+    held = without(released.from, held)
     to += 1
   }
 

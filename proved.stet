@@ -133,13 +133,21 @@ pub fn close(edit shuffler: Shuffler<Text>, key: Text) {
     if arrival.key == key { shuffler.order().has(from) }
   }
 
-  claim shuffler.generator() == (old shuffler).generator()
+  // If only the key's own items came out, no random number was used.
+  claim if has_released_only(shuffler, key, since: (old shuffler).order().size) {
+    shuffler.generator() == (old shuffler).generator()
+  }
+
   claim never panics
   claim terminates
 
   while shuffler.pop(key) is not none {
     decreases shuffler.held()
   }
+}
+
+spec fn has_released_only(shuffler: Shuffler<Text>, key: Text, since: Int) -> Bool {
+  every to, from in shuffler.order() { to < since or shuffler.pushed().get(from)?.key == key }
 }
 
 // Pops by the key that a lookup found, if it found one.

@@ -56,6 +56,16 @@ internal spec fn is_due_by(from: Int, place: Int, terms: [Terms]) -> Bool {
   }
 }
 
+// Whether an item has to be out by the place where the newest one went in. Only such an item can
+// take a place from one that's held, since the rest could all wait until last.
+internal spec fn is_pressed(from: Int, terms: [Terms]) -> Bool {
+  is_due_by(from, terms.size - 1, terms)
+}
+
+internal spec fn is_pressed_eligible(terms: [Terms], order: [Int]) -> Bool {
+  any from in 0..terms.size { is_pressed(from, terms) and is_eligible(from, terms, order) }
+}
+
 // No rule has been broken so far.
 internal spec fn is_lawful(terms: [Terms], order: [Int]) -> Bool {
   order.size <= terms.size
