@@ -21,10 +21,17 @@
 8. If no item has a limit tighter than the stream's, and I never pop by key, a seed gives the order
    that it always has.
 9. A pop by key returns nothing only when no item with that key is held, and then changes nothing.
-10. A pop by key releases the oldest held item with that key, whenever rule 2 allows. The seed plays no
-    part in it.
+10. A pop by key releases the oldest held item with that key, whenever rule 2 allows. A pop that releases
+    that item, or nothing, uses no random number.
 11. A pop that's given a key which may be missing never turns into a plain pop. Either it doesn't
     compile, or it returns nothing and changes nothing when the key is missing.
+12. Closing a connection releases no more of the others' items than the limits require, and none if the
+    connection has nothing held.
+13. When the key's oldest item can't go next, and no pressed item can, the item is drawn by the seed,
+    evenly among all that may go next. A held item is *pressed* if its last allowed place, or that of a
+    younger held item with its key, is no later than the place where the newest item went in.
+14. A stream whose pops by key never release another item gives the order that it always has, for each
+    seed.
 
 ## Other rules
 - A push into a full buffer may release the very item that was pushed.

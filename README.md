@@ -158,7 +158,9 @@ closed bo, with 1 still held
   happens only when the key's oldest item can't take the next place, because it's too early for that
   item or because others need the place. The loop releases as few others as the limits allow. That can
   be much of the buffer, if the key's item has a small `earlier` or many items are at their deadlines.
-- The seed plays no part, and no random number is used up.
+- Of those others, *pressed* items go first, soonest due first. An item is pressed if it, or a younger one
+  with its key, has to be out by the place where the newest item went in. When no pressed item can go, the
+  seed draws one, as in a plain pop. A pop by key uses a random number only then.
 - If no held item has the key, it returns none and changes nothing. An item without a key never matches.
 - **A key that's missing never makes a plain pop.** An optional, as in `pop(key: keys.get(id))`, doesn't
   compile, so unwrap it first with `if keys.get(id) is some(key)`. A key that comes to none in the call, as
@@ -226,7 +228,8 @@ Of each push and pop (leash.stet):
 - When a push or a plain pop has several eligible items, each is in the draw once, and the next random
   number picks among them.
 - A pop by key releases the oldest held item with that key, if that item is eligible. Otherwise it
-  releases an item that doesn't have the key. Either way, it uses no random number.
+  releases an item that doesn't have the key: a pressed one if any is eligible, and else one that's drawn
+  as in a plain pop. Only that draw uses a random number.
 - A pop by key returns none exactly when no held item has that key, and a pop by a key of none always
   does. A pop that returns none changes nothing.
 - A push takes its item whatever its limits, and releases one exactly when the buffer was full.
@@ -256,8 +259,8 @@ those of this package's claims that yours need.
   to 50.
 - Every allowed order can come out, for streams of five items, and for repeated bursts of four.
 - A seed repeats its order, and limits that are no tighter than the stream's don't change it.
-- Closing a key releases the fewest other items that it can, and the seed doesn't affect which, in
-  buffers of up to six.
+- Closing a key releases the fewest other items that it can, whatever is drawn, in buffers of up to six.
+- The others that a close lets out are drawn evenly from three, and are shuffled in a buffer of 1,000.
 - A pop by an optional key doesn't compile, in five ways of writing one.
 - A buffer of 200,000 is filled and then emptied by key in under five seconds, in five patterns.
 - `pairs_in_order`, `neighbors_kept` and `mean_distance` agree with a plain count.

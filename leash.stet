@@ -142,8 +142,9 @@ pub fn Shuffler.push(
 //
 // Given a key, it releases the oldest held item with that key, or returns none if there isn't one.
 // Limits still hold. If that item can't take the next place without breaking one, its own or
-// another's, an item that doesn't have the key is released instead. So call it until it returns
-// none, and pass on all that it gives you. A key of none releases nothing.
+// another's, an item that doesn't have the key is released instead: one that could come to be in
+// the way, or else one that's drawn at random. So call it until it returns none, and pass on all
+// that it gives you. A key of none releases nothing.
 pub fn Shuffler.pop(edit self, key: PopKey<K> = some(some(none))) -> Released<Item>? {
   spec is_plain = key is some(some(none))
 
@@ -346,8 +347,9 @@ fn scheduled_pick<Item: Owned, K: Key + Copy + Owned>(
 
   proof rules.something_is_eligible(terms, buffer.departures)
   proof schedule.entrants_are_eligible(terms, buffer.departures)
+  proof schedule.pressed_are_lined_up(terms, buffer.departures)
   from = if wanted is some(position) {
-    schedule.pick_toward(position)
+    schedule.pick_toward(position, edit rng)
   } else {
     schedule.pick(edit rng)
   }
@@ -495,7 +497,8 @@ spec fn entrants_of<Item: Owned, K: Key + Copy + Owned>(
   if schedule is some(scheduled) { scheduled.entrants() } else { buffer.ready.keys() }
 }
 
-// A wanted item wins exactly when it's eligible, with no draw. If none is wanted, the draw is fair.
+// A wanted item wins exactly when it's eligible, with no draw. Failing that, so does a pressed one.
+// Otherwise, or if none is wanted, the draw is fair.
 spec fn is_right_pick(
   winner: Int,
   wanted: Int?,
@@ -505,8 +508,15 @@ spec fn is_right_pick(
   rng_before: random.Rng,
   rng_after: random.Rng,
 ) -> Bool {
-  position = wanted else return is_fair_draw(winner, entrants, terms, order, rng_before, rng_after)
-  rng_after == rng_before and (winner == position) == is_eligible(position, terms, order)
+  if wanted is some(position) {
+    if is_eligible(position, terms, order) { return winner == position and rng_after == rng_before }
+    if winner == position { return false }
+    if rules.is_pressed_eligible(terms, order) {
+      return rules.is_pressed(winner, terms) and rng_after == rng_before
+    }
+  }
+
+  is_fair_draw(winner, entrants, terms, order, rng_before, rng_after)
 }
 
 // Either the winner was the only eligible item and the generator was left alone, or else the

@@ -164,12 +164,21 @@ internal fn Schedule.pick(self, edit rng: random.Rng) -> Int {
   @lineup.open_item(rng.below(urgent))
 }
 
-// Picks the wanted item if it may take the next place. Otherwise it picks the open item that's due
-// soonest, which is the one most likely to be in the way, then or later.
-internal fn Schedule.pick_toward(self, wanted: Int) -> Int {
+// Picks the wanted item if it may take the next place. Otherwise it picks the open item that's
+// first in the lineup, which is the one most likely to be in the way, then or later. If there's
+// none, it draws one.
+internal fn Schedule.pick_toward(self, wanted: Int, edit rng: random.Rng) -> Int {
   proved require @is_valid() and @entrants().size > 0
 
   claim @entrants().has(result) and (result == wanted) == @entrants().has(wanted)
+  claim if result == wanted {
+    rng == old rng
+  } else if @most_pressed() is some(pressed) {
+    result == pressed and rng == old rng
+  } else {
+    rules.is_drawn_from(@entrants(), result, old rng, rng)
+  }
+
   claim never panics
   claim terminates
 
@@ -179,7 +188,7 @@ internal fn Schedule.pick_toward(self, wanted: Int) -> Int {
   }
 
   // An item that isn't lined up can wait for all the rest, so any of those will do.
-  @lineup.first_open() else @open.key_at(0)
+  @lineup.first_open() else @pick(edit rng)
 }
 
 // Gives the next place to an open item. `follower` is the oldest other held item with its key.
@@ -294,6 +303,8 @@ internal spec fn Schedule.entrants(self) -> [Int] {
   urgent = @lineup.urgent_count(@now) else return @open.keys()
   @lineup.open_items()[..urgent]
 }
+
+internal spec fn Schedule.most_pressed(self) -> Int? { @lineup.open_items().first() }
 
 spec fn Schedule.share_queue(self, a: Int, b: Int) -> Bool {
   @entries.has(a) and @entries.has(b) and @queues.get(a) == @queues.get(b)
@@ -558,6 +569,21 @@ internal proof fn Schedule.entrants_are_eligible(self, terms: [Terms], order: [I
   } by {
     rules.eligible_when(position, terms, order)
   }
+}
+
+// The pressed items are those that are lined up.
+internal proof fn Schedule.pressed_are_lined_up(self, terms: [Terms], order: [Int]) {
+  require @mirrors(terms, order), rules.is_sound(terms, order)
+
+  claim if @most_pressed() is some(position) {
+    rules.is_pressed(position, terms)
+  } else {
+    not rules.is_pressed_eligible(terms, order)
+  }
+
+  @agrees_with_rules(terms, order)
+  @entrants_are_eligible(terms, order)
+  prove @lineup_agrees() and @lineup.is_all_due_by(@newest)
 }
 
 proof fn Schedule.urgent_leave_room(self, place: Int, urgent: Int, terms: [Terms], order: [Int]) {

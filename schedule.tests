@@ -12,6 +12,13 @@ fn Schedule.picks(self) -> List<Int> {
   seen.keys().sorted()
 }
 
+// The same, when an item is wanted.
+fn Schedule.picks_toward(self, wanted: Int) -> List<Int> {
+  var rng = random.new(1), seen = Set<Int>()
+  for _ in 0..200 { seen.add(@pick_toward(wanted, edit rng)) }
+  seen.keys().sorted()
+}
+
 test "an item stays out of the draw until its first place, and holds back its key" {
   var schedule = Schedule(now: 0)
   schedule.push(0, loose, ahead: none)
@@ -54,19 +61,20 @@ test "a wanted item is picked unless others need the place" {
   schedule.push(1, loose, ahead: none)
   schedule.push(2, Window { ..loose, last: 2 }, ahead: none)
   schedule.push(3, loose, ahead: none)
-  expect schedule.pick_toward(3) == 3
+  expect schedule.picks_toward(3) == [3]
   schedule.remove(3, follower: none)
-  expect schedule.pick_toward(1) == 0 and schedule.pick_toward(2) == 2
+  expect schedule.picks_toward(1) == [0] and schedule.picks_toward(2) == [2]
 }
 
-test "while it's too early for a wanted item, the one that's due soonest is picked" {
+test "while it's too early for a wanted item, a pressed one is picked, or else any" {
   var schedule = Schedule(now: 0)
   schedule.push(0, loose, ahead: none)
   schedule.push(1, Window { ..loose, last: 2 }, ahead: none)
   schedule.push(2, Window { ..loose, first: 2 }, ahead: none)
-  expect schedule.pick_toward(2) == 1
+  schedule.push(3, loose, ahead: none)
+  expect schedule.picks_toward(2) == [1]
   schedule.remove(1, follower: none)
-  expect schedule.pick_toward(2) == 0
+  expect schedule.picks_toward(2) == [0, 3]
   schedule.remove(0, follower: none)
-  expect schedule.pick_toward(2) == 2
+  expect schedule.picks_toward(2) == [2]
 }

@@ -167,7 +167,7 @@ test "others fill the places that are too early for the key's item" (seed: Int) 
   expect shuffler.push("d", key: "k", earlier: 1) is none
 
   // If c weren't used as a filler, it would need d's first place.
-  expect close(edit shuffler, "k") == "cad" and shuffler.held() == 1
+  expect close(edit shuffler, "k") is "cad" | "cbd" and shuffler.held() == 1
 }
 
 test "a pressed item fills one of those places, so the close takes no more" (seed: Int) {
