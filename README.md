@@ -259,7 +259,8 @@ those of this package's claims that yours need.
   to 50.
 - Every allowed order can come out, for streams of five items, and for repeated bursts of four.
 - A seed repeats its order, and limits that are no tighter than the stream's don't change it.
-- Closing a key releases the fewest other items that it can, whatever is drawn, in buffers of up to six.
+- Closing a key releases the fewest other items that it can, whatever is drawn in buffers of up to six,
+  and for random streams in buffers of 40.
 - The others that a close lets out are drawn evenly from three, and are shuffled in a buffer of 1,000.
 - A pop by an optional key doesn't compile, in five ways of writing one.
 - A buffer of 200,000 is filled and then emptied by key in under five seconds, in five patterns.
