@@ -1,0 +1,66 @@
+// Measures how well the items without keys mix among themselves, and checks that README.md has each
+// figure.
+import leash { Limits, Meter, Places, Released, Shuffler }
+
+const readme: [u8] = embed "../README.md"
+const usual = Limits { earlier: 1000, later: 4000 }
+
+// An item without a key is its number among those, and one with a key is none.
+type Item = Size?
+
+data Meters { all: Meter = Meter(), keyless: Meter = Meter() }
+
+fn Meters.record(edit self, returned: Released<Item>?) -> ignorable Bool {
+  released = returned else return false
+  @all.record(released.from)
+  if released.item is some(number) { @keyless.record(number) }
+  true
+}
+
+// Pushes a million items, and gives one in `period` a key, from `key_count` keys in turn.
+fn busy_row(
+  title: Str,
+  limits: Limits,
+  period: Int,
+  key_count: Int = 1,
+  later: Places? = none,
+) -> Text {
+  var shuffler = Shuffler<Item, Int>.new(limits, 7), meters = Meters {}, keyless = 0
+  for from in 0..1_000_000 {
+    if from % period == 0 {
+      meters.record(shuffler.push(none, from / period % key_count, later: later))
+    } else {
+      meters.record(shuffler.push(keyless))
+      keyless += 1
+    }
+  }
+
+  while meters.record(shuffler.pop()) {}
+  row(title, limits, [whole(meters.keyless.mean_distance()), whole(meters.all.mean_distance())])
+}
+
+fn row(title: Str, limits: Limits, figures: [Text]) -> Text {
+  "| {title} | {limits.earlier.with_commas()}/{limits.later.with_commas()} | {figures.join(" | ")} |"
+}
+
+fn whole(figure: F64) -> Text {
+  (figure.round().to_int() else panic("it's finite")).with_commas()
+}
+
+fn main() {
+  rows = [
+    busy_row("1 in 1,000", usual, 1000),
+    busy_row("1 in 20", usual, 20),
+    busy_row("1 in 10", usual, 10),
+    busy_row("1 in 6", usual, 6),
+    busy_row("1 in 5", usual, 5),
+    busy_row("1 in 5, spread over 10 keys", usual, 5, key_count: 10),
+    busy_row("1 in 5, spread over 1,000 keys", usual, 5, key_count: 1000),
+    busy_row("1 in 5", Limits { ..usual, earlier: 2000 }, 5),
+    busy_row("1 in 5, each with `later: 10`", usual, 5, later: 10),
+  ]
+
+  missing = rows.filter(line => not readme.contains(line))
+  for line in missing { Console.print(line) }
+  if not missing.is_empty() { panic("README.md doesn't have those rows") }
+}
