@@ -65,8 +65,36 @@ Here are 200,000 items without keys:
 | 1 | 4 | 35% | 3% | 1 |
 | 4 | 4 | 13% | 24% | 3 |
 
-Small limits mix less, even in the right proportion, and keys restrict the mixing further. To see
-what your own limits and keys do, use the meter.
+Small limits mix less, even in the right proportion. The meter shows what your own limits do, but it
+can hide what your keys do, so read on if you use them.
+
+## Busy keys
+**A key with `earlier` / (`earlier` + `later`) of the items stops the others from mixing.** That's one
+item in five at 1,000/4,000, and one in three at 1,000/2,000. Half that share halves the mixing. Only a
+key's oldest item is in the draw, so the rest of its items wait until their deadlines and fill the buffer,
+and the others pass through with few to swap with. Several busy keys add up.
+
+**The meter's mean distance hides this,** and even rises, since the key's items all come out late and the
+others all come out early. Here are a million items, with seed 7:
+
+| Items with the key | Limits | Mean distance among the keyless | The meter's mean distance |
+|-|-:|-:|-:|
+| 1 in 1,000 | 1,000/4,000 | 730 | 732 |
+| 1 in 20 | 1,000/4,000 | 551 | 821 |
+| 1 in 10 | 1,000/4,000 | 369 | 964 |
+| 1 in 6 | 1,000/4,000 | 124 | 1,333 |
+| 1 in 5 | 1,000/4,000 | 4 | 1,590 |
+| 1 in 5, spread over 10 keys | 1,000/4,000 | 34 | 1,509 |
+| 1 in 5, spread over 1,000 keys | 1,000/4,000 | 585 | 732 |
+| 1 in 5 | 2,000/4,000 | 589 | 1,811 |
+| 1 in 5, each with `later: 10` | 1,000/4,000 | 584 | 586 |
+
+To see it in your own stream, number the keyless items from 0 as you push them, and record those numbers
+in a second meter as they come out. The last three rows are what you can do about it:
+- Split the key into many, if its items don't all need one order. A few aren't enough.
+- Raise `earlier` or lower `later`, until the key's share is well under the one above.
+- Give the key's items a small `later` of their own, so that they don't pile up. That has the costs under
+  "An item's own limits".
 
 ## An item's own limits
 To keep a few items close while the rest drift, give them their own `earlier`, `later` or both.
@@ -185,7 +213,7 @@ After a skip, its memory grows with every item, and its distances are off.
 |-|-|
 | `pairs_in_order()` | The share of all pairs that are still in order. It's about 0.5 after a full shuffle, and nears 1 when the stream is much longer than the leash. |
 | `neighbors_kept()` | The share of neighbors that are still side by side and in order. It suits a stream of any length. |
-| `mean_distance()` | How many places the average item moved. |
+| `mean_distance()` | How many places the average item moved. It can be large while items hardly mix, as under "Busy keys". |
 | `farthest_earlier`, `farthest_later` | The longest move each way. |
 | `items`, `unmoved`, `still_adjacent`, `swapped_pairs`, `total_distance` | Exact counts. |
 
@@ -269,7 +297,8 @@ those of this package's claims that yours need.
   So do six million Ints with limits of their own, with or without pops by key, and with no meter.
 - A million items with limits of their own take under ten seconds at 10,000/40,000, in five patterns.
 - The table and the advice under "Choosing limits" are true, for one seed. So are the figures for an
-  urgent item in every hundred.
+  urgent item in every hundred, and the table under "Busy keys". The shares that halve and stop the mixing
+  hold at three other limits.
 - The three examples above, and a program with types and claims of its own, can each be released from a
   new project that adds this package. The second and third examples print what's shown.
 

@@ -1,5 +1,5 @@
 // Measures how well the items without keys mix among themselves, and checks that README.md has each
-// figure.
+// figure, and that its rules hold at other limits.
 import leash { Limits, Meter, Places, Released, Shuffler }
 
 const readme: [u8] = embed "../README.md"
@@ -18,13 +18,12 @@ fn Meters.record(edit self, returned: Released<Item>?) -> ignorable Bool {
 }
 
 // Pushes a million items, and gives one in `period` a key, from `key_count` keys in turn.
-fn busy_row(
-  title: Str,
+fn with_busy_keys(
   limits: Limits,
   period: Int,
   key_count: Int = 1,
   later: Places? = none,
-) -> Text {
+) -> Meters {
   var shuffler = Shuffler<Item, Int>.new(limits, 7), meters = Meters {}, keyless = 0
   for from in 0..1_000_000 {
     if from % period == 0 {
@@ -36,7 +35,30 @@ fn busy_row(
   }
 
   while meters.record(shuffler.pop()) {}
-  row(title, limits, [whole(meters.keyless.mean_distance()), whole(meters.all.mean_distance())])
+  meters
+}
+
+fn busy_row(
+  title: Str,
+  limits: Limits,
+  period: Int,
+  key_count: Int = 1,
+  later: Places? = none,
+) -> Text {
+  Meters { all, keyless } = with_busy_keys(limits, period, key_count, later)
+  row(title, limits, [whole(keyless.mean_distance()), whole(all.mean_distance())])
+}
+
+// Whether the mixing halves and stops at the shares that README.md gives, as the mean distance
+// rises.
+fn is_busy_rule_true(limits: Limits) -> Bool {
+  period = (limits.earlier + limits.later) / limits.earlier
+  quiet = with_busy_keys(limits, 1_000_000).keyless.mean_distance()
+  halved = with_busy_keys(limits, 2 * period)
+  stopped = with_busy_keys(limits, period)
+  0.45 < halved.keyless.mean_distance() / quiet < 0.55
+    and stopped.keyless.mean_distance() / quiet < 0.05
+    and quiet < halved.all.mean_distance() < stopped.all.mean_distance()
 }
 
 fn row(title: Str, limits: Limits, figures: [Text]) -> Text {
@@ -63,4 +85,10 @@ fn main() {
   missing = rows.filter(line => not readme.contains(line))
   for line in missing { Console.print(line) }
   if not missing.is_empty() { panic("README.md doesn't have those rows") }
+
+  for (earlier, later) in [(100, 200), (100, 400), (500, 4500)] {
+    if not is_busy_rule_true(Limits { earlier, later }) {
+      panic("busy keys differ at {earlier}/{later}")
+    }
+  }
 }
