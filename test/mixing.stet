@@ -61,6 +61,25 @@ fn is_busy_rule_true(limits: Limits) -> Bool {
     and quiet < halved.all.mean_distance() < stopped.all.mean_distance()
 }
 
+// Pushes `period - 1` items with a new key and one with none, and closes the key, 100,000 times.
+// After each close, it makes plain pops until at most `most_held` items are left.
+fn with_closes(limits: Limits, period: Int, most_held: Int? = none) -> Meters {
+  var shuffler = Shuffler<Item, Int>.new(limits, 7), meters = Meters {}
+  for connection in 0..100_000 {
+    for _ in 1..period { meters.record(shuffler.push(none, connection)) }
+    meters.record(shuffler.push(connection))
+    while meters.record(shuffler.pop(connection)) {}
+    while most_held is some(most) and shuffler.held() > most { meters.record(shuffler.pop()) }
+  }
+
+  meters
+}
+
+fn closes_row(title: Str, limits: Limits, period: Int, most_held: Int? = none) -> Text {
+  keyless = with_closes(limits, period, most_held).keyless
+  row(title, limits, [whole(keyless.mean_distance()), "{whole(100.0 * keyless.neighbors_kept())}%"])
+}
+
 fn row(title: Str, limits: Limits, figures: [Text]) -> Text {
   "| {title} | {limits.earlier.with_commas()}/{limits.later.with_commas()} | {figures.join(" | ")} |"
 }
@@ -80,6 +99,13 @@ fn main() {
     busy_row("1 in 5, spread over 1,000 keys", usual, 5, key_count: 1000),
     busy_row("1 in 5", Limits { ..usual, earlier: 2000 }, 5),
     busy_row("1 in 5, each with `later: 10`", usual, 5, later: 10),
+    closes_row("1 in 2", usual, 2),
+    closes_row("1 in 4", usual, 4),
+    closes_row("1 in 5", usual, 5),
+    closes_row("1 in 10", usual, 10),
+    closes_row("1 in 10", Limits { ..usual, earlier: 200 }, 10),
+    closes_row("1 in 10", Limits { ..usual, later: 20_000 }, 10),
+    closes_row("1 in 10, popping down to 200", usual, 10, most_held: 200),
   ]
 
   missing = rows.filter(line => not readme.contains(line))
