@@ -202,6 +202,32 @@ closed bo, with 1 still held
 It doesn't search the buffer, and takes about as long as a plain pop. Pushing 200,000 items and then
 closing their 100,000 keys takes about 50 ms, or 150 ms if the items have limits of their own.
 
+## Frequent closes
+**If most items leave by closes, the rest aren't shuffled.** It happens when the rest are no more than
+`earlier` / (`earlier` + `later`) of the stream, which is one item in five at 1,000/4,000. Closes then keep
+the buffer from filling, so no push makes a draw. Each of the rest waits until its deadline, and a close
+lets it out, `later` places late and in its original order. The meter's mean distance hides this
+too.
+
+Here, with seed 7, each of 100,000 connections has its items pushed, then one keyless item is pushed, and
+then the connection is closed. The figures are among the keyless items alone:
+
+| Keyless items | Limits | Mean distance | Neighbors kept |
+|-|-:|-:|-:|
+| 1 in 2 | 1,000/4,000 | 676 | 1% |
+| 1 in 4 | 1,000/4,000 | 332 | 39% |
+| 1 in 5 | 1,000/4,000 | 8 | 98% |
+| 1 in 10 | 1,000/4,000 | 0 | 100% |
+| 1 in 10 | 200/4,000 | 124 | 3% |
+| 1 in 10 | 1,000/20,000 | 633 | 3% |
+| 1 in 10, popping down to 200 | 1,000/4,000 | 127 | 3% |
+
+The last three rows are what you can do about it. Multiply `later` by the share of the items that don't
+leave by closes, and halve that, which gives 200 for one in ten at 1,000/4,000. Then either:
+- Lower `earlier` to that number, or raise `later` until the number reaches `earlier`. Both make it easier
+  for a busy key to stop the mixing.
+- Or keep your limits, and after each close, make plain pops while `held()` is above that number.
+
 ## The meter
 Pass each released item's `from` to `record`, starting with the first, and read the figures at any
 time. It can measure any other reordering too. It fails with `Repeated` if it's given a place twice.
@@ -297,8 +323,8 @@ those of this package's claims that yours need.
   So do six million Ints with limits of their own, with or without pops by key, and with no meter.
 - A million items with limits of their own take under ten seconds at 10,000/40,000, in five patterns.
 - The table and the advice under "Choosing limits" are true, for one seed. So are the figures for an
-  urgent item in every hundred, and the table under "Busy keys". The shares that halve and stop the mixing
-  hold at three other limits.
+  urgent item in every hundred, and the tables under "Busy keys" and "Frequent closes". The shares that
+  halve or stop the mixing, and the remedies for closes, hold at three other limits.
 - The three examples above, and a program with types and claims of its own, can each be released from a
   new project that adds this package. The second and third examples print what's shown.
 

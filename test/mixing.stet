@@ -80,6 +80,21 @@ fn closes_row(title: Str, limits: Limits, period: Int, most_held: Int? = none) -
   row(title, limits, [whole(keyless.mean_distance()), "{whole(100.0 * keyless.neighbors_kept())}%"])
 }
 
+// Whether the mixing stops at the share that README.md gives, and each of its remedies works.
+fn is_closes_rule_true(limits: Limits) -> Bool {
+  period = (limits.earlier + limits.later) / limits.earlier
+  advised = limits.later / period / 2
+  remedies = [
+    with_closes(Limits { ..limits, earlier: advised }, period),
+    with_closes(Limits { ..limits, later: 2 * period * limits.earlier }, period),
+    with_closes(limits, period, most_held: advised),
+  ]
+
+  with_closes(limits, period).keyless.neighbors_kept() > 0.8
+    and with_closes(limits, period + 1).keyless.neighbors_kept() == 1.0
+    and remedies.all(meters => meters.keyless.neighbors_kept() < 0.05)
+}
+
 fn row(title: Str, limits: Limits, figures: [Text]) -> Text {
   "| {title} | {limits.earlier.with_commas()}/{limits.later.with_commas()} | {figures.join(" | ")} |"
 }
@@ -113,8 +128,8 @@ fn main() {
   if not missing.is_empty() { panic("README.md doesn't have those rows") }
 
   for (earlier, later) in [(100, 200), (100, 400), (500, 4500)] {
-    if not is_busy_rule_true(Limits { earlier, later }) {
-      panic("busy keys differ at {earlier}/{later}")
-    }
+    limits = Limits { earlier, later }
+    if not is_busy_rule_true(limits) { panic("busy keys differ at {earlier}/{later}") }
+    if not is_closes_rule_true(limits) { panic("closes differ at {earlier}/{later}") }
   }
 }
