@@ -139,8 +139,11 @@ schedules every item, for as long as it lives:
   the logarithm of the buffer's size. A million items at 10,000/40,000, each with random limits and half
   with keys, take about 2 seconds.
 - Those are averages. That first push visits every held item, and now and then a later one does too.
-- The schedule takes about 200 to 500 bytes for each held item, where the buffer takes 85 for an Int.
-  The stream's `earlier` bounds it, whatever the items' limits are.
+- At its peak, the schedule takes up to 1,050 bytes for each held item, and the buffer up to 250 for an Int
+  with an Int key. **So allow 1,300 bytes × the stream's `earlier`,** and more for larger items and keys.
+  That's the worst that was measured, in buffers of 1,000 to a million, with many patterns of limits and
+  keys. It comes when most items have a small `later`, and `earlier` is at or just above a power of 2. At
+  530,000/2,120,000, with `later: 0` on every item, the schedule takes about 700.
 
 ## Popping by key
 To get one key's items out now, as when a connection closes, pop by that key until it returns none.
@@ -321,6 +324,8 @@ those of this package's claims that yours need.
 - `pairs_in_order`, `neighbors_kept` and `mean_distance` agree with a plain count.
 - Six million short texts go through a shuffler and a meter in 1 MiB, with limits of 1,000 and 4,000.
   So do six million Ints with limits of their own, with or without pops by key, and with no meter.
+- The shuffler allocates no more than the bytes that are given for each held item, in 24 patterns of limits
+  and keys at five sizes of buffer, and in one at 530,000. The process's real peak was measured by hand.
 - A million items with limits of their own take under ten seconds at 10,000/40,000, in five patterns.
 - The table and the advice under "Choosing limits" are true, for one seed. So are the figures for an
   urgent item in every hundred, and the tables under "Busy keys" and "Frequent closes". The shares that

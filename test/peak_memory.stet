@@ -61,7 +61,8 @@ fn expect_to_fit(size: Int, count: Int, pattern: Pattern, keys: Keys) {
   schedule = if pattern == :plain { 0 } else { figure_before("bytes for each held item") }
   limits = tasks.Limits { memory: size * (schedule + figure_before("for an Int")) }
   tasks.isolated(limits: limits, () => run_stream(size, count, pattern, keys)) catch _ {
-    panic("a buffer of {size} didn't fit, with {pattern.name} items and {keys.name}")
+    Console.print("a buffer of {size}, with {pattern.name} items and {keys.name}")
+    panic("that stream didn't fit")
   }
 }
 
