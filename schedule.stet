@@ -582,7 +582,6 @@ internal proof fn Schedule.pressed_are_lined_up(self, terms: [Terms], order: [In
   }
 
   @agrees_with_rules(terms, order)
-  @entrants_are_eligible(terms, order)
   prove @lineup_agrees() and @lineup.is_all_due_by(@newest)
 }
 
