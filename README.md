@@ -90,9 +90,10 @@ others all come out early. Here are a million items, with seed 7:
 | 1 in 5, each with `later: 10` | 1,000/4,000 | 584 | 586 |
 
 To see it in your own stream, number the keyless items from 0 as you push them, and record those numbers
-in a second meter as they come out. The last three rows are what you can do about it:
+in a second meter as they come out. The table's last three rows show what you can do about it:
 - Split the key into many, if its items don't all need one order. A few aren't enough.
-- Raise `earlier` or lower `later`, until the key's share is well under the one above.
+- Raise `earlier` or lower `later`, until the key's share is well under `earlier` / (`earlier` + `later`).
+  Keep `earlier` no larger than `later`.
 - Give the key's items a small `later` of their own, so that they don't pile up. That has the costs under
   "An item's own limits".
 
@@ -189,9 +190,9 @@ closed bo, with 1 still held
   happens only when the key's oldest item can't take the next place, because it's too early for that
   item or because others need the place. The loop releases as few others as the limits allow. That can
   be much of the buffer, if the key's item has a small `earlier` or many items are at their deadlines.
-- Of those others, *pressed* items go first, soonest due first. An item is pressed if it, or a younger one
-  with its key, has to be out by the place where the newest item went in. When no pressed item can go, the
-  seed draws one, as in a plain pop. A pop by key uses a random number only then.
+- Of those others, *pressed* items go first, in order of deadline. An item is pressed if it, or a younger
+  one with its key, has to be out by the place where the newest item went in. When no pressed item can go,
+  the seed draws among the rest, as in a plain pop. A pop by key uses a random number only then.
 - If no held item has the key, it returns none and changes nothing. An item without a key never matches.
 - **A key that's missing never makes a plain pop.** An optional, as in `pop(key: keys.get(id))`, doesn't
   compile, so unwrap it first with `if keys.get(id) is some(key)`. A key that comes to none in the call, as
@@ -207,10 +208,9 @@ closing their 100,000 keys takes about 50 ms, or 150 ms if the items have limits
 
 ## Frequent closes
 **If most items leave by closes, the rest aren't shuffled.** It happens when the rest are no more than
-`earlier` / (`earlier` + `later`) of the stream, which is one item in five at 1,000/4,000. Closes then keep
-the buffer from filling, so no push makes a draw. Each of the rest waits until its deadline, and a close
-lets it out, `later` places late and in its original order. The meter's mean distance hides this
-too.
+`earlier` / (`earlier` + `later`) of the stream, which is one item in five at 1,000/4,000. Below that, closes
+keep the buffer from filling, so no push makes a draw. Each of the rest waits until its deadline, and a
+close lets it out, `later` places late and in its original order. The mean distance hides this too.
 
 Here, with seed 7, each of 100,000 connections has its items pushed, then one keyless item is pushed, and
 then the connection is closed. The figures are among the keyless items alone:
