@@ -140,11 +140,11 @@ schedules every item, for as long as it lives:
   the logarithm of the buffer's size. A million items at 10,000/40,000, each with random limits and half
   with keys, take about 2 seconds.
 - Those are averages. That first push visits every held item, and now and then a later one does too.
-- At its peak, the schedule takes up to 1,050 bytes for each held item, and the buffer up to 250 for an Int
-  with an Int key. **So allow 1,300 bytes × the stream's `earlier`,** and more for larger items and keys.
-  That's the worst that was measured, in buffers of 1,000 to a million, with many patterns of limits and
-  keys. It comes when most items have a small `later`, and `earlier` is at or just above a power of 2. At
-  530,000/2,120,000, with `later: 0` on every item, the schedule takes about 700.
+- At its peak, the schedule takes up to 1,050 bytes for each held item, and the buffer up to 300 for an Int
+  with an Int key. **So allow 1,350 bytes × the stream's `earlier`,** and more for larger items and keys.
+  Those are the worst that were measured, rounded up, in buffers of 1,000 to a million with many patterns
+  of limits and keys. The worst comes when most items have a small `later`, and `earlier` is at or just
+  above a power of 2. At 530,000/2,120,000, with `later: 0` on every item, the schedule takes about 700.
 
 ## Popping by key
 To get one key's items out now, as when a connection closes, pop by that key until it returns none.
