@@ -83,7 +83,7 @@ test "pops by a key that isn't held leave a seed's order alone" {
   expect order == "ebhijkalcmdfrsnpgtoxvuwyzq"
 }
 
-data Connection { key: Text }
+data Connection { key: Text, old_key: Text? = none }
 
 // test/missing_key.sh has the ways of writing one that don't compile.
 test "a key that turns out to be missing releases nothing, however it's written" (seed: Int) {
@@ -91,9 +91,10 @@ test "a key that turns out to be missing releases nothing, however it's written"
   expect shuffler.push("a", key: "k", later: each(20, 3)) is none and shuffler.push("b") is none
   connections = Map.of_pairs([(1, Connection { key: "k" })])
   keys = Map<Int, Text>.of_pairs([(1, "k")])
-  returned = match each(0..3) {
+  returned = match each(0..4) {
     0 => shuffler.pop(key: connections.get(2)?.key)
-    1 => shuffler.pop(key: keys.get(2) else none)
+    1 => shuffler.pop(key: connections.get(1)?.old_key)
+    2 => shuffler.pop(key: keys.get(2) else none)
     else => shuffler.pop(key: if keys.has(2) { keys[2] } else { none })
   }
 
