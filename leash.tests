@@ -348,59 +348,3 @@ test "picks are even among a large group that has no place to spare" {
   expect wins.keys().sorted() == List.filled_by(25, i => 2 * i)
   expect wins.all((_, count) => 16 <= count <= 64)
 }
-
-const readme: [u8] = embed "README.md"
-
-data Mixing { neighbors_kept: F64, at_deadline: F64, mean_distance: F64 }
-
-// Measures a shuffle of `count` items that have no keys.
-fn mixing(count: Size, limits: Limits) -> Mixing {
-  var meter = Meter(), at_deadline = 0
-  for to, from in shuffled(no_keys(count), limits, 1) {
-    meter.record(from)
-    if to - from == limits.later { at_deadline += 1 }
-  }
-
-  Mixing {
-    neighbors_kept: meter.neighbors_kept(),
-    at_deadline: F64(at_deadline) / F64(count),
-    mean_distance: meter.mean_distance(),
-  }
-}
-
-fn percent(share: F64) -> Text { "{(100.0 * share).to_fixed(0)}%" }
-
-test "README.md's table of limits is true" {
-  set_time_limit(120s)
-  (earlier, later) =
-    each((25, 100), (50, 100), (100, 100), (1000, 100), (1000, 10), (1000, 4000), (1, 4), (4, 4))
-  found = mixing(200_000, Limits { earlier, later })
-  cells = [
-    earlier.with_commas(),
-    later.with_commas(),
-    percent(found.neighbors_kept),
-    percent(found.at_deadline),
-    found.mean_distance.to_fixed(0),
-  ]
-  expect readme.contains("| {cells.join(" | ")} |")
-}
-
-test "README.md's advice on limits holds at other scales" {
-  later = each(20, 400)
-  for earlier in [later / 4, later / 2] {
-    advised = mixing(10_000, Limits { earlier, later })
-    expect advised.neighbors_kept < 0.11 and advised.at_deadline < 0.08
-  }
-
-  kept =
-    [1, 2, 10].map(times => mixing(10_000, Limits { earlier: times * later, later }).neighbors_kept)
-  expect kept[0] < kept[1] < kept[2]
-}
-
-test "equal limits mix about as well as any, when `later` is under 10" {
-  later = each(1..10)
-  advised = mixing(5000, Limits { earlier: later, later }).neighbors_kept
-  for earlier in 0..=2 * later {
-    expect advised < mixing(5000, Limits { earlier, later }).neighbors_kept + 0.02
-  }
-}

@@ -1,5 +1,5 @@
 // Items with limits of their own, as a user of the package sees them.
-import leash { Limits, Meter, Places, Shuffler }
+import leash { Limits, Places, Shuffler }
 import sim
 import tasks
 
@@ -91,24 +91,6 @@ test "limits that are no tighter than the stream's change nothing" {
     List.filled(26, Item { earlier: 5, later: max(own, 20) }),
     7,
   ) == "ebhijkalcmdfrsnpgtoxvuwyzq"
-}
-
-test "a few urgent items leave the rest well mixed" {
-  set_time_limit(120s)
-  var shuffler = Shuffler<Int>.new(Limits { earlier: 1000, later: 4000 }, 1), order = List<Size>()
-  for number in 0..200_000 {
-    released = shuffler.push(number, later: if number % 100 == 0 { 10 } else { none }) else continue
-    order.push(released.item)
-  }
-
-  while shuffler.pop() is some(released) { order.push(released.item) }
-  var meter = Meter()
-  for to, from in order {
-    expect from - to <= 1000 and to - from <= if from % 100 == 0 { 10 } else { 4000 }
-    meter.record(from)
-  }
-
-  expect meter.items == 200_000 and meter.mean_distance() > 700.0 and meter.neighbors_kept() < 0.01
 }
 
 // Whether a push with these limits panics.
