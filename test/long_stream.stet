@@ -1,5 +1,6 @@
 // Runs a long stream through a long leash, and checks the rules on all that comes out.
-import leash { Limits, Meter, Released, Shuffler }
+import leash { Limits, Meter, Shuffler }
+import ./helpers/audit { Audit, Promise }
 
 const count = 1_000_000
 const limits = Limits { earlier: 100_000, later: 200_000 }
@@ -7,27 +8,21 @@ const limits = Limits { earlier: 100_000, later: 200_000 }
 // Each five items in a row share a key, which is never used again.
 const items_per_key = 5
 
-data Audit { has_left: List<Bool>, meter: Meter }
-
-fn Audit.check(edit self, released: Released<Int>) {
-  from = released.item
-  to = @meter.items
-  if released.from != from or released.to != to { panic("item {from} is labeled wrongly") }
-  if @has_left[from] { panic("item {from} came out twice") }
-  if from - to > limits.earlier or to - from > limits.later { panic("item {from} moved too far") }
-  if from % items_per_key > 0 and not @has_left[from - 1] { panic("item {from} jumped its queue") }
-  @has_left[from] = true
-  @meter.record(released.from)
-}
-
 fn main() {
-  var shuffler = Shuffler<Int, Int>.new(limits, 1)
-  var audit = Audit { has_left: List.filled(count, false), meter: Meter() }
+  var shuffler = Shuffler<Int, Int>.new(limits, 1), audit = Audit(), meter = Meter()
   for number in 0..count {
-    if shuffler.push(number, number / items_per_key) is some(released) { audit.check(released) }
+    key = number / items_per_key
+    audit.add(Promise { key, limits })
+    released = shuffler.push(number, key) else continue
+    audit.check(released)
+    meter.record(released.from)
   }
 
-  while shuffler.pop() is some(released) { audit.check(released) }
-  if audit.has_left.has(false) { panic("an item was lost") }
-  if audit.meter.neighbors_kept() > 0.01 { panic("the stream was hardly mixed") }
+  while shuffler.pop() is some(released) {
+    audit.check(released)
+    meter.record(released.from)
+  }
+
+  audit.check_all_out()
+  if meter.neighbors_kept() > 0.01 { panic("the stream was hardly mixed") }
 }

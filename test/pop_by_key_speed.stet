@@ -1,9 +1,11 @@
 // Pops by key from a large buffer, in several patterns. It checks what comes out, and that each
 // pattern takes under five seconds.
 import leash { Limits, Places, Shuffler }
+import ./helpers/timing { timed }
 
 const count = 200_000
 const limits = Limits { earlier: count, later: 800_000 }
+const time_limit = 5s
 
 // Fills a buffer with the numbers from 0, each with its remainder by `key_count` as its key.
 fn filled(key_count: Int, later: Places? = none) -> Shuffler<Int, Int> {
@@ -45,18 +47,14 @@ fn close_behind_the_rest(later: Places?) {
   }
 }
 
-fn timed(name: Str, run: fn()) {
-  start = Clock.monotonic()
-  run()
-  took = Clock.monotonic() - start
-  Console.print("{name}: {took.ms()} ms")
-  if took >= 5s { panic("that was too slow") }
-}
-
 fn main() {
-  timed("two items to a key", () => close_all(key_count: 100_000))
-  timed("two long queues", () => close_all(key_count: 2))
-  timed("with limits of their own", () => close_all(key_count: 100_000, later: count - 1))
-  timed("behind items that can wait", () => close_behind_the_rest(later: none))
-  timed("behind urgent items", () => close_behind_the_rest(later: 10))
+  timed("two items to a key", time_limit, () => close_all(key_count: 100_000))
+  timed("two long queues", time_limit, () => close_all(key_count: 2))
+  timed(
+    "with limits of their own",
+    time_limit,
+    () => close_all(key_count: 100_000, later: count - 1),
+  )
+  timed("behind items that can wait", time_limit, () => close_behind_the_rest(later: none))
+  timed("behind urgent items", time_limit, () => close_behind_the_rest(later: 10))
 }
