@@ -1,6 +1,23 @@
 type Small = Int where 0 <= it <= 6
 type Color = red | green | blue
-type Step = push(Color?) | pop(Color?)
+data Pushed { key: Color?, earlier: Small?, later: Small? }
+
+// A pop without a color is a plain one.
+type Call = push(Pushed) | pop(Color?)
+type PlainCall = Call where it is not :pop(some(_))
+
+// Makes the call. If it's a push, that's of the item given.
+fn make_call<Item: Owned>(
+  edit shuffler: Shuffler<Item, Color>,
+  call: Call,
+  take item: Item,
+) -> Released<Item>? {
+  match call {
+    :push(own) => shuffler.push(item, own.key, own.earlier, own.later)
+    :pop(some(color)) => shuffler.pop(color)
+    :pop(none) => shuffler.pop()
+  }
+}
 
 // Shuffles the numbers from 0, with one for each key.
 fn shuffled(keys: [Color?], limits: Limits, seed: Int) -> List<Int> {
@@ -14,11 +31,6 @@ fn shuffled(keys: [Color?], limits: Limits, seed: Int) -> List<Int> {
 }
 
 fn no_keys(count: Size) -> List<Color?> { List.filled_by(count, _ => none) }
-
-// Pops by the color, or makes a plain pop if there's none.
-fn pop_any<Item: Owned>(edit shuffler: Shuffler<Item, Color>, key: Color?) -> Released<Item>? {
-  if key is some(color) { shuffler.pop(color) } else { shuffler.pop() }
-}
 
 // The rules, in the words of SPEC.md.
 fn is_allowed(order: [Int], keys: [Color?], limits: Limits) -> Bool {
@@ -34,18 +46,20 @@ test "the rules hold however pushes and pops are mixed" (
   earlier: Small,
   later: Small,
   seed: Int,
-  steps: List<Step>,
+  calls: List<Call>,
 ) {
   limits = Limits { earlier, later }
   var shuffler = Shuffler<Text, Color>.new(limits, seed)
   var keys = List<Color?>(), output = List<Released<Text>>()
-  for step in steps {
-    returned = match step {
-      :push(key) => {
-        keys.push(key)
-        shuffler.push("item {keys.size - 1}", key)
-      }
-      :pop(key) => pop_any(edit shuffler, key)
+  for call in calls {
+    item = "item {keys.size}"
+    if call is :push(own) { keys.push(own.key) }
+
+    // This leaves out items' own limits, so that the whole stream runs without a schedule.
+    returned = if call is :push(own) {
+      shuffler.push(item, own.key)
+    } else {
+      make_call(edit shuffler, call, item)
     }
 
     if returned is some(released) { output.push(released) }
@@ -174,8 +188,6 @@ test "a pop from a large buffer may pick the front of any key's queue" {
   expect wins.all((_, count) => 16 <= count <= 64)
 }
 
-data Pushed { key: Color?, earlier: Small?, later: Small? }
-
 // A held item, for the slow model below.
 data Waiting { from: Int, item: Pushed }
 
@@ -214,20 +226,6 @@ fn is_pressed(next: Waiting, newest: Int, held: [Waiting], limits: Limits) -> Bo
     allowed = min(other.item.later else limits.later, limits.later)
     (other.from == next.from or is_behind) and allowed <= newest - other.from
   })
-}
-
-type Call = push(Pushed) | pop(Color?)
-
-// A push of the item, or a plain pop if there's none.
-fn plain_call(item: Pushed?) -> Call {
-  if item is some(pushed) { :push(pushed) } else { :pop(none) }
-}
-
-fn make_call(edit shuffler: Shuffler<Int, Color>, call: Call, number: Int) -> Released<Int>? {
-  match call {
-    :push(item) => shuffler.push(number, item.key, item.earlier, item.later)
-    :pop(key) => pop_any(edit shuffler, key)
-  }
 }
 
 // The random number that the shuffler would use next.
@@ -289,23 +287,23 @@ test "with items' own limits, each draw is among exactly those that could go" (
   earlier: Small,
   later: Small,
   seed: Int,
-  calls: List<Pushed?>,
+  calls: List<PlainCall>,
 ) {
-  expect_exact_draws(Limits { earlier, later }, calls.map(plain_call), seed)
+  expect_exact_draws(Limits { earlier, later }, calls, seed)
 }
 
 test "the draws stay exact on a longer stream, whenever the first tight limit comes" {
   limits = Limits { earlier: each(2, 6), later: each(3, 8, Int.max_value()) }
   first_tight = each(0, 3, 40)
   var rng = random.new(first_tight)
-  calls = List<Pushed?>.filled_by(200, at => {
-    if rng.below(8) == 0 { return none }
+  calls = List<Call>.filled_by(200, at => {
+    if rng.below(8) == 0 { return :pop(none) }
     key = Color.from_name(["red", "red", "green", "", ""][rng.below(5)])
-    if at < first_tight { return Pushed { key, earlier: none, later: none } }
-    Pushed { key, earlier: Small.of(rng.below(12)), later: Small.of(rng.below(12)) }
+    if at < first_tight { return :push(Pushed { key, earlier: none, later: none }) }
+    :push(Pushed { key, earlier: Small.of(rng.below(12)), later: Small.of(rng.below(12)) })
   })
 
-  expect_exact_draws(limits, calls.map(plain_call), 1)
+  expect_exact_draws(limits, calls, 1)
 }
 
 test "a pop by key gives the key's oldest item if it could go, and else wastes no place" (

@@ -5,17 +5,15 @@ fn Schedule.push(edit self, position: Size, window: Window, ahead: Int?) {
   @add(position, window, ahead, queue: proof_only(0))
 }
 
-// The items that many draws give.
-fn Schedule.picks(self) -> List<Int> {
+// The items that many draws give, with or without one that's wanted.
+fn Schedule.picks(self, wanted: Int? = none) -> List<Int> {
   var rng = random.new(1), seen = Set<Int>()
-  for _ in 0..200 { seen.add(@pick(edit rng)) }
-  seen.keys().sorted()
-}
+  for _ in 0..200 {
+    seen.add(
+      if wanted is some(position) { @pick_toward(position, edit rng) } else { @pick(edit rng) }
+    )
+  }
 
-// The same, when an item is wanted.
-fn Schedule.picks_toward(self, wanted: Int) -> List<Int> {
-  var rng = random.new(1), seen = Set<Int>()
-  for _ in 0..200 { seen.add(@pick_toward(wanted, edit rng)) }
   seen.keys().sorted()
 }
 
@@ -61,9 +59,9 @@ test "a wanted item is picked unless others need the place" {
   schedule.push(1, loose, ahead: none)
   schedule.push(2, Window { ..loose, last: 2 }, ahead: none)
   schedule.push(3, loose, ahead: none)
-  expect schedule.picks_toward(3) == [3]
+  expect schedule.picks(wanted: 3) == [3]
   schedule.remove(3, follower: none)
-  expect schedule.picks_toward(1) == [0] and schedule.picks_toward(2) == [2]
+  expect schedule.picks(wanted: 1) == [0] and schedule.picks(wanted: 2) == [2]
 }
 
 test "while it's too early for a wanted item, a pressed one is picked, or else any" {
@@ -72,9 +70,9 @@ test "while it's too early for a wanted item, a pressed one is picked, or else a
   schedule.push(1, Window { ..loose, last: 2 }, ahead: none)
   schedule.push(2, Window { ..loose, first: 2 }, ahead: none)
   schedule.push(3, loose, ahead: none)
-  expect schedule.picks_toward(2) == [1]
+  expect schedule.picks(wanted: 2) == [1]
   schedule.remove(1, follower: none)
-  expect schedule.picks_toward(2) == [0, 3]
+  expect schedule.picks(wanted: 2) == [0, 3]
   schedule.remove(0, follower: none)
-  expect schedule.picks_toward(2) == [2]
+  expect schedule.picks(wanted: 2) == [2]
 }

@@ -143,15 +143,11 @@ test "an item that's due by the stream's limit goes ahead of the key's" (seed: I
   var shuffler = Shuffler<Text>.new(Limits { earlier: 5, later: 1 }, seed)
   expect shuffler.push("a") is none
   expect shuffler.push("b", key: "k") is none and shuffler.push("c", key: "k") is none
-  expect shuffler.push("d") is none
-  expect close(edit shuffler, "k") == "bac" and shuffler.held() == 1
-}
 
-test "a close ends with its key's last item, if nothing else is held" (seed: Int) {
-  var shuffler = Shuffler<Text>.new(Limits { earlier: 5, later: 1 }, seed)
-  expect shuffler.push("a") is none
-  expect shuffler.push("b", key: "k") is none and shuffler.push("c", key: "k") is none
-  expect close(edit shuffler, "k") == "bac" and shuffler.held() == 0
+  // The close ends with its key's last item, whether or not another is held.
+  spare = each(0, 1)
+  if spare == 1 { expect shuffler.push("d") is none }
+  expect close(edit shuffler, "k") == "bac" and shuffler.held() == spare
 }
 
 test "items that have no place to spare go ahead of the key's, before any is due" (seed: Int) {
