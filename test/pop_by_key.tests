@@ -1,22 +1,6 @@
 // Pops by key, as a user of the package sees them.
-import leash { Limits, Meter, Released, Shuffler }
-
-const roomy = Limits { earlier: 5, later: 20 }
-
-fn out(item: Str, from: Size, to: Size) -> Released<Text> { Released { item, from, to } }
-
-// These two pop until nothing is returned, and list the items.
-fn pop_all(edit shuffler: Shuffler<Text>) -> Text {
-  var order = ""
-  while shuffler.pop() is some(released) { order.add(released.item) }
-  order
-}
-
-fn close(edit shuffler: Shuffler<Text>, key: Text) -> Text {
-  var order = ""
-  while shuffler.pop(key) is some(released) { order.add(released.item) }
-  order
-}
+import leash { Limits, Meter, Shuffler }
+import ./helpers/letters { close, out, pop_all, roomy }
 
 test "a key's items come out oldest first, and the rest are still mixed evenly" {
   var rests = Map<Text, Int>()
@@ -70,19 +54,6 @@ test "items with limits of their own can be popped by key" {
   expect rests == Set.of(["ad", "da"])
 }
 
-test "pops by a key that isn't held leave a seed's order alone" {
-  key = each("k", "")
-  var shuffler = Shuffler<Char>.new(roomy, 7), order = ""
-  expect shuffler.pop(key) is none
-  for letter in "abcdefghijklmnopqrstuvwxyz".chars {
-    if shuffler.push(letter) is some(released) { order.push_char(released.item) }
-    expect shuffler.pop(key) is none
-  }
-
-  while shuffler.pop() is some(released) { order.push_char(released.item) }
-  expect order == "ebhijkalcmdfrsnpgtoxvuwyzq"
-}
-
 data Connection { key: Text, old_key: Text? = none }
 
 // test/missing_key.sh has the ways of writing one that don't compile.
@@ -124,17 +95,6 @@ test "none can be a real key, if the type of the keys is optional" {
   expect shuffler.pop(key: none) is none and shuffler.pop(key: some(none)) is none
   expect shuffler.pop(key: some(some(some(none)))) == out("b", from: 1, to: 0)
   expect shuffler.pop(key: 3) == out("c", from: 2, to: 1)
-}
-
-test "closes that release only their own items keep a seed's order" {
-  var shuffler = Shuffler<Text>.new(roomy, 7), order = ""
-  for letter in "abcdefghijklmnopqrstuvwxyz".chars {
-    key: Text? = if letter is 'a' | 'e' | 'i' | 'o' | 'u' { "k" } else { none }
-    if shuffler.push("{letter}", key) is some(released) { order.add(released.item) }
-    if letter is 'j' | 'v' { order.add(close(edit shuffler, "k")) }
-  }
-
-  expect order + pop_all(edit shuffler) == "dbhfjaeincokplmuvqsgwrtxyz"
 }
 
 // In the rest, the key's oldest item would break a limit by going next.
