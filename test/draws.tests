@@ -1,6 +1,8 @@
 // A draw is among exactly the items that could go, and is even.
 import leash { Limits, Places, Shuffler }
-import ./helpers/calls { Color }
+import random
+import ./helpers/calls { Call, Color, PlainCall, Pushed, Small }
+import ./helpers/every_order { expect_exact_draws }
 import ./helpers/orders { is_allowed, no_keys, permutations, shuffled }
 
 // A look-ahead that was too bold would give an order that isn't allowed, and one that was too timid
@@ -90,4 +92,27 @@ test "picks are even among a large group that has no place to spare" {
   // Each count should be 40, with a standard deviation of 6.
   expect wins.keys().sorted() == List.filled_by(25, i => 2 * i)
   expect wins.all((_, count) => 16 <= count <= 64)
+}
+
+test "with items' own limits, each draw is among exactly those that could go" (
+  earlier: Small,
+  later: Small,
+  seed: Int,
+  calls: List<PlainCall>,
+) {
+  expect_exact_draws(Limits { earlier, later }, calls, seed)
+}
+
+test "the draws stay exact on a longer stream, whenever the first tight limit comes" {
+  limits = Limits { earlier: each(2, 6), later: each(3, 8, Int.max_value()) }
+  first_tight = each(0, 3, 40)
+  var rng = random.new(first_tight)
+  calls = List<Call>.filled_by(200, at => {
+    if rng.below(8) == 0 { return :pop(none) }
+    key = Color.from_name(["red", "red", "green", "", ""][rng.below(5)])
+    if at < first_tight { return :push(Pushed { key, earlier: none, later: none }) }
+    :push(Pushed { key, earlier: Small.of(rng.below(12)), later: Small.of(rng.below(12)) })
+  })
+
+  expect_exact_draws(limits, calls, 1)
 }

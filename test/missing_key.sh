@@ -1,6 +1,6 @@
 #!/bin/sh
 # A program that pops by an optional key must not compile, since the key may be missing. The ways of
-# writing one that do compile are in test/pop_by_key.tests.
+# writing one that do compile are in test/missing_key.tests.
 set -eu
 
 # Closes a connection by the key that's given, and prints how many items are left, or the errors.

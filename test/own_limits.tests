@@ -1,4 +1,4 @@
-// Items with limits of their own, as a user of the package sees them.
+// Items with limits of their own.
 import leash { Limits, Places, Shuffler }
 import sim
 import tasks

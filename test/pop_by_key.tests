@@ -1,6 +1,11 @@
-// Pops by key, as a user of the package sees them.
+// Which items a pop by key releases, and a close, which is popping by a key until nothing is
+// returned.
 import leash { Limits, Meter, Shuffler }
+import random
+import ./helpers/calls { Call, Color, Pushed, Small }
+import ./helpers/every_order { expect_exact_draws }
 import ./helpers/letters { close, out, pop_all, roomy }
+import ./helpers/soonest_first { Waiting, can_close_before }
 
 test "a key's items come out oldest first, and the rest are still mixed evenly" {
   var rests = Map<Text, Int>()
@@ -54,50 +59,7 @@ test "items with limits of their own can be popped by key" {
   expect rests == Set.of(["ad", "da"])
 }
 
-data Connection { key: Text, old_key: Text? = none }
-
-// test/missing_key.sh has the ways of writing one that don't compile.
-test "a key that turns out to be missing releases nothing, however it's written" (seed: Int) {
-  var shuffler = Shuffler<Text>.new(roomy, seed)
-  expect shuffler.push("a", key: "k", later: each(20, 3)) is none and shuffler.push("b") is none
-  connections = Map.of_pairs([(1, Connection { key: "k" })])
-  keys = Map<Int, Text>.of_pairs([(1, "k")])
-  returned = match each(0..4) {
-    0 => shuffler.pop(key: connections.get(2)?.key)
-    1 => shuffler.pop(key: connections.get(1)?.old_key)
-    2 => shuffler.pop(key: keys.get(2) else none)
-    else => shuffler.pop(key: if keys.has(2) { keys[2] } else { none })
-  }
-
-  expect returned is none and shuffler.held() == 2
-  expect shuffler.pop(key: connections.get(1)?.key) == out("a", from: 0, to: 0)
-}
-
-test "a real key may be a literal, a Str, a Text or wrapped in some" {
-  var shuffler = Shuffler<Text>.new(roomy, 7)
-  expect shuffler.push("a") is none and shuffler.push("b", key: "k") is none
-  borrowed: Str = "k"
-  owned: Text = "k"
-  returned = match each(0..4) {
-    0 => shuffler.pop("k")
-    1 => shuffler.pop(borrowed)
-    2 => shuffler.pop(owned)
-    else => shuffler.pop(some(owned))
-  }
-
-  expect returned == out("b", from: 1, to: 0)
-}
-
-test "none can be a real key, if the type of the keys is optional" {
-  var shuffler = Shuffler<Text, Int?>.new(roomy, 7)
-  expect shuffler.push("a") is none and shuffler.push("b", key: some(none)) is none
-  expect shuffler.push("c", key: 3) is none
-  expect shuffler.pop(key: none) is none and shuffler.pop(key: some(none)) is none
-  expect shuffler.pop(key: some(some(some(none)))) == out("b", from: 1, to: 0)
-  expect shuffler.pop(key: 3) == out("c", from: 2, to: 1)
-}
-
-// In the rest, the key's oldest item would break a limit by going next.
+// In the next few, the key's oldest item would break a limit by going next.
 
 test "an item that's due by the stream's limit goes ahead of the key's" (seed: Int) {
   var shuffler = Shuffler<Text>.new(Limits { earlier: 5, later: 1 }, seed)
@@ -173,4 +135,62 @@ test "a close that lets out most of the buffer shuffles it" {
 
 test "a close in mid-stream shuffles what it lets out too" {
   expect 40.0 <= percent_downward(last: 20_000, seed: 7) <= 55.0
+}
+
+// The rest compare pops by key with the two slow models.
+
+test "a pop by key gives the key's oldest item if it could go, and else wastes no place" (
+  earlier: Small,
+  later: Small,
+  seed: Int,
+  calls: List<Call>,
+) {
+  expect_exact_draws(Limits { earlier, later }, calls, seed)
+}
+
+test "pops by key stay exact on a longer stream, with the buffer mostly full" {
+  limits = Limits { earlier: each(2, 6), later: each(1, 3, 8, Int.max_value()) }
+  first_tight = each(0, 40, 400)
+  var rng = random.new(first_tight)
+  calls = List<Call>.filled_by(400, at => {
+    key = Color.from_name(["red", "red", "green", "blue", ""][rng.below(5)])
+    if rng.below(3) == 0 { return :pop(key) }
+    if at < first_tight { return :push(Pushed { key, earlier: none, later: none }) }
+    :push(Pushed { key, earlier: Small.of(rng.below(12)), later: Small.of(rng.below(12)) })
+  })
+
+  expect_exact_draws(limits, calls, 1)
+}
+
+test "a close releases no more of the others' items than the limits require" {
+  limits = Limits { earlier: 40, later: each(20, 160) }
+  tight_one_in = each(2, 10)
+  var rng = random.new(each(0..3)), shuffler = Shuffler<Int, Int>.new(limits, 1)
+  var held = List<Waiting>(), others = 0
+  for from in 0..2000 {
+    key = if rng.below(2) == 0 { some(rng.below(12)) } else { none }
+    earlier = if rng.below(tight_one_in) == 0 { rng.below(limits.earlier) } else { limits.earlier }
+    later = if rng.below(tight_one_in) == 0 { rng.below(limits.later) } else { limits.later }
+    held.push(Waiting { from, key, first: from - earlier, last: from + later })
+    if shuffler.push(from, key, earlier, later) is some(released) {
+      held.retain(item => item.from != released.from)
+    }
+
+    if rng.below(20) != 0 { continue }
+    closing = rng.below(12)
+    before = copy held
+    start = from + 1 - held.size
+    while shuffler.pop(closing) is some(released) {
+      held.retain(item => item.from != released.from)
+    }
+
+    count = before.size - held.size
+    expect held.all(item => item.key != closing)
+    expect can_close_before(start + count, closing, start, before)
+    expect count == 0 or not can_close_before(start + count - 1, closing, start, before)
+    others += count - before.count(item => item.key == closing)
+  }
+
+  // Many of the closes did have to let others out.
+  expect others > 50
 }
