@@ -2,6 +2,7 @@
 import leash { Limits, Released, Shuffler }
 import random
 import ./helpers/calls { Call, Color, Small, make_call }
+import ./helpers/letters { out }
 import ./helpers/orders { is_allowed, no_keys, shuffled }
 
 test "the rules hold however pushes and pops are mixed" (
@@ -46,6 +47,13 @@ test "the rules hold on a long stream" {
 test "nothing moves if either limit is 0" (other: Small, seed: Int) {
   expect shuffled(no_keys(9), Limits { earlier: 0, later: other }, seed).is_sorted()
   expect shuffled(no_keys(9), Limits { earlier: other, later: 0 }, seed).is_sorted()
+}
+
+test "each push releases its own item if `earlier` is 0" (seed: Int) {
+  var shuffler = Shuffler<Text>.new(Limits { earlier: 0, later: 5 }, seed)
+  expect shuffler.push("a", key: "k") == out("a", from: 0, to: 0) and shuffler.held() == 0
+  expect shuffler.pop(key: "k") is none
+  expect shuffler.push("b", later: 0) == out("b", from: 1, to: 1)
 }
 
 test "nothing moves if every item has the same key" (earlier: Small, later: Small, seed: Int) {

@@ -21,6 +21,14 @@ test "a key that turns out to be missing releases nothing, however it's written"
   expect shuffler.pop(key: connections.get(1)?.key) == out("a", from: 0, to: 0)
 }
 
+test "the empty text is a real key, and a bare none isn't one" (seed: Int) {
+  var shuffler = Shuffler<Text>.new(roomy, seed)
+  expect shuffler.push("a") is none and shuffler.push("b", key: "") is none
+  expect shuffler.pop(key: none) is none and shuffler.held() == 2
+  expect shuffler.pop(key: "") == out("b", from: 1, to: 0)
+  expect shuffler.pop(key: "") is none and shuffler.held() == 1
+}
+
 test "a real key may be a literal, a Str, a Text or wrapped in some" {
   var shuffler = Shuffler<Text>.new(roomy, 7)
   expect shuffler.push("a") is none and shuffler.push("b", key: "k") is none

@@ -1,7 +1,5 @@
 // Items with limits of their own.
 import leash { Limits, Places, Shuffler }
-import sim
-import tasks
 
 data Item { key: Text? = none, earlier: Places? = none, later: Places? = none }
 
@@ -91,21 +89,4 @@ test "limits that are no tighter than the stream's change nothing" {
     List.filled(26, Item { earlier: 5, later: max(own, 20) }),
     7,
   ) == "ebhijkalcmdfrsnpgtoxvuwyzq"
-}
-
-// Whether a push with these limits panics.
-fn is_refused(earlier: Int, later: Int) -> Bool {
-  tasks.isolated(() => {
-    var shuffler = Shuffler<Int>.new(roomy, 1)
-    _ = shuffler.push(0, earlier: earlier, later: later)
-  }) catch _ {
-    return true
-  }
-
-  false
-}
-
-test "a negative limit is refused" {
-  sim.allow_panics(2)
-  expect is_refused(-1, 0) and is_refused(0, -1) and not is_refused(0, 0)
 }

@@ -96,6 +96,25 @@ test "a pressed item fills one of those places, so the close takes no more" (see
   expect close(edit shuffler, "k") is "abd" | "bad" | "bcd" | "cbd"
 }
 
+test "pressed items fill those places first, in order of deadline" {
+  var orders = Set<Text>()
+  for seed in 0..200 {
+    var shuffler = Shuffler<Text>.new(roomy, seed)
+    expect shuffler.push("a", later: 3) is none and shuffler.push("b", later: 1) is none
+    expect shuffler.push("c") is none and shuffler.push("d") is none
+    expect shuffler.push("e", key: "k", earlier: 0) is none
+    var order = ""
+    while shuffler.pop(key: "k") is some(released) {
+      expect released.item != "e" or released == out("e", from: 4, to: 4)
+      order.add(released.item)
+    }
+
+    orders.add(order)
+  }
+
+  expect orders == Set.of(["bacde", "badce"])
+}
+
 test "the items that fill those places are drawn evenly" {
   var orders = Map<Text, Int>()
   for seed in 0..6000 {

@@ -17,3 +17,13 @@ pub fn close(edit shuffler: Shuffler<Text>, key: Text) -> Text {
   while shuffler.pop(key) is some(released) { order.add(released.item) }
   order
 }
+
+// Pushes each letter as a plain item, and lists the items that are released.
+pub fn push_all(edit shuffler: Shuffler<Text>, letters: Str) -> Text {
+  var order = ""
+  for letter in letters.chars {
+    if shuffler.push("{letter}") is some(released) { order.add(released.item) }
+  }
+
+  order
+}
