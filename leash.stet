@@ -10,6 +10,8 @@ import ./places { out_of_places }
 import ./rules { are_the_eligible, is_drawn_from, is_eligible, is_sound }
 import ./schedule { Schedule, Window }
 
+part shuffler/adding, shuffler/picking, shuffler/lemmas
+
 // Measures how much of the original order survives. Give `record` each released item's `from`.
 pub type Meter = meter.Meter
 pub type Repeated = meter.Repeated
@@ -185,237 +187,6 @@ pub fn Shuffler.pop(edit self, key: PopKey<K> = some(some(none))) -> Released<It
   release(edit @buffer, edit @schedule, @limits, wanted, edit @rng, @promised)
 }
 
-fn tighter(own: Places?, stream: Places) -> Places { min(own else stream, stream) }
-
-fn window_at(position: Size, limits: Limits) -> Window {
-  Window { first: position - limits.earlier, last: i128(position) + limits.later }
-}
-
-// Schedules the item that's about to be added to the buffer, and starts a schedule if there's none.
-fn scheduled_next<Item: Owned, K: Key + Copy + Owned>(
-  take schedule: Schedule?,
-  buffer: Buffer<Item, K>,
-  limits: Limits,
-  own: Limits,
-  key: K?,
-  terms: ProofOnly<List<Terms>>,
-  next: ProofOnly<Terms>,
-) -> Schedule {
-  proved require queues_are_keys(terms, buffer.arrivals) and buffer.held.size <= limits.earlier
-  proved require is_up_to_date(schedule, limits, terms, buffer.departures)
-  proved require next.earlier == own.earlier <= limits.earlier
-    and next.later == own.later <= limits.later
-  proved require next.queue == queue_for(key, buffer.arrivals, terms)
-
-  claim is_up_to_date(result, limits, terms + [next], buffer.departures)
-  claim never panics
-  claim terminates
-
-  var scheduled = schedule else schedule_for(buffer, limits, terms)
-  proof scheduled.size_is_bounded(buffer.held.keys())
-  scheduled.add(
-    buffer.arrived,
-    window_at(buffer.arrived, own),
-    buffer.newest_with(key),
-    proof_only(next.queue),
-  )
-  scheduled
-}
-
-// Schedules the items that are already held, which all have the stream's limits.
-fn schedule_for<Item: Owned, K: Key + Copy + Owned>(
-  buffer: Buffer<Item, K>,
-  limits: Limits,
-  terms: ProofOnly<List<Terms>>,
-) -> Schedule {
-  proved require queues_are_keys(terms, buffer.arrivals) and all_have(limits, terms)
-
-  claim result.copies(terms, buffer.departures, terms.size)
-    and result.width() <= 4 * buffer.held.size + 1
-  claim never panics
-  claim terminates
-
-  var schedule = Schedule(now: buffer.departed()), ahead = Map<Int, Int>()
-  positions = buffer.held.keys().sorted()
-  prove every second in 0..positions.size {
-    every first in 0..second { positions[first] < positions[second] }
-  }
-
-  prove every position: Int { positions.has(position) == buffer.held.has(position) }
-  for at, position in positions {
-    invariant schedule.copies(terms, buffer.departures, positions.get(at) else terms.size)
-    invariant schedule.size() == at and schedule.width() <= 4 * at + 1
-    invariant every follower, older in ahead { buffer.held.get(older)?.follower == follower }
-    invariant every older, entry in buffer.held {
-      if older < (positions.get(at) else terms.size) and entry.follower is some(follower) {
-        ahead.has(follower)
-      }
-    }
-
-    proof link_is_back(schedule, buffer, terms, position, ahead.get(position))
-    schedule.add(
-      position,
-      window_at(position, limits),
-      ahead.get(position),
-      proof_only(terms[position].queue),
-    )
-    if buffer.held[position].follower is some(follower) { ahead[follower] = position }
-  }
-
-  schedule
-}
-
-// Releases the wanted item if the limits allow, and another if they don't. If none is wanted, it
-// draws one.
-//
-// This and the buffer's `add` and `remove` are inline so that a stream with no schedule doesn't pay
-// for the code that uses one.
-inline fn release<Item: Owned, K: Key + Copy + Owned>(
-  edit buffer: Buffer<Item, K>,
-  edit schedule: Schedule?,
-  limits: Limits,
-  wanted: Int?,
-  edit rng: random.Rng,
-  terms: ProofOnly<List<Terms>>,
-) -> Released<Item> {
-  proved require 1 <= buffer.held.size <= limits.earlier + 1
-    and queues_are_keys(terms, buffer.arrivals)
-  proved require is_sound(terms, buffer.departures)
-    and is_up_to_date(schedule, limits, terms, buffer.departures)
-  proved require wanted is not some(position) or buffer.ready.has(position)
-
-  claim is_sound(terms, buffer.departures)
-    and is_up_to_date(schedule, limits, terms, buffer.departures)
-  claim kept_to(buffer, limits) and identical(buffer.arrivals, old buffer.arrivals)
-  claim every to, from in buffer.departures { rules.is_on_time(from, to, terms) }
-  claim (schedule is none) == (old schedule is none)
-  claim buffer.departures == old buffer.departures + [result.from]
-  claim result.to == old buffer.departures.size
-    and identical(result.item, buffer.arrivals[result.from].item)
-
-  claim is_right_pick(
-    result.from,
-    wanted,
-    entrants_of(old buffer, old schedule),
-    terms,
-    old buffer.departures,
-    old rng,
-    rng,
-  )
-
-  to = buffer.departed()
-  from = if edit schedule is some(scheduled) {
-    scheduled_pick(buffer, edit scheduled, wanted, edit rng, terms)
-  } else {
-    plain_pick(buffer, limits, wanted, edit rng, terms)
-  }
-
-  proof ready_is_front(buffer, terms)
-
-  // The pick was eligible, so all that's still held can keep its limits.
-  proof rules.release_is_sound(from, terms, buffer.departures)
-  item = buffer.remove(from)
-  proof sound_is_kept_to(buffer, limits, terms)
-  Released { item, from, to }
-}
-
-// Picks the next item, and takes it off the schedule.
-fn scheduled_pick<Item: Owned, K: Key + Copy + Owned>(
-  buffer: Buffer<Item, K>,
-  edit schedule: Schedule,
-  wanted: Int?,
-  edit rng: random.Rng,
-  terms: ProofOnly<List<Terms>>,
-) -> Int {
-  proved require buffer.held.size >= 1 and queues_are_keys(terms, buffer.arrivals)
-  proved require is_sound(terms, buffer.departures) and schedule.mirrors(terms, buffer.departures)
-
-  claim is_eligible(result, terms, buffer.departures)
-  claim is_right_pick(
-    result,
-    wanted,
-    (old schedule).entrants(),
-    terms,
-    buffer.departures,
-    old rng,
-    rng,
-  )
-  claim schedule.mirrors(terms, buffer.departures + [result])
-    and schedule.width() == (old schedule).width()
-  claim never panics
-  claim terminates
-
-  proof rules.something_is_eligible(terms, buffer.departures)
-  proof schedule.entrants_are_eligible(terms, buffer.departures)
-  proof schedule.pressed_are_lined_up(terms, buffer.departures)
-  from = if wanted is some(position) {
-    schedule.pick_toward(position, edit rng)
-  } else {
-    schedule.pick(edit rng)
-  }
-
-  prove schedule.entrants().has(from) and buffer.held.has(from)
-  proof link_is_forward(schedule, buffer, terms, from)
-  schedule.remove(from, buffer.held[from].follower)
-  from
-}
-
-// Picks the next item when all have the stream's limits. No pick can be too early, because the
-// buffer only has items that may take the next place.
-fn plain_pick<Item: Owned, K: Key + Copy + Owned>(
-  buffer: Buffer<Item, K>,
-  limits: Limits,
-  wanted: Int?,
-  edit rng: random.Rng,
-  terms: ProofOnly<List<Terms>>,
-) -> Int {
-  proved require 1 <= buffer.held.size <= limits.earlier + 1
-    and queues_are_keys(terms, buffer.arrivals)
-  proved require is_sound(terms, buffer.departures) and all_have(limits, terms)
-  proved require wanted is not some(position) or buffer.ready.has(position)
-
-  claim is_eligible(result, terms, buffer.departures)
-  claim is_right_pick(result, wanted, buffer.ready.keys(), terms, buffer.departures, old rng, rng)
-  claim never panics
-  claim terminates
-
-  proof sound_is_kept_to(buffer, limits, terms)
-  proof ready_is_front(buffer, terms)
-  proof rules.something_is_eligible(terms, buffer.departures)
-  proof rules.eligible_with_one_limit(limits.earlier, limits.later, terms, buffer.departures)
-  if due_item(buffer, limits) is some(due) {
-    prove every from: Int { is_eligible(from, terms, buffer.departures) == (from == due) }
-    return due
-  }
-
-  prove every from: Int {
-    is_eligible(from, terms, buffer.departures) == buffer.ready.has(from)
-  }
-
-  prove are_the_eligible(buffer.ready.keys(), terms, buffer.departures)
-  wanted else buffer.ready.key_at(rng.below(buffer.ready.size))
-}
-
-// Looks ahead, and returns the position of the item that has to go next, if there is one.
-//
-// Every item has the same allowance, so the deadlines are all different and in order of arrival. If
-// the oldest item can wait one more place, the second oldest can wait two, and so on. Then any pick
-// leaves time for the rest. If it can't wait, any other pick would make it late. Keys change none
-// of this, since they never stand in the way of the oldest item.
-fn due_item<Item: Owned, K: Key + Copy + Owned>(buffer: Buffer<Item, K>, limits: Limits) -> Int? {
-  proved require kept_to(buffer, limits)
-
-  // An item is returned exactly when waiting would make it late, and no key holds it back.
-  claim every from, _ in buffer.held {
-    (result == from) == (buffer.departures.size + 1 - from > limits.later)
-  }
-
-  claim if result is some(from) { buffer.ready.has(from) }
-
-  position = buffer.departed() - limits.later
-  if buffer.held.has(position) { position } else { none }
-}
-
 // The claims are written in these terms, which are never compiled.
 
 pub type Arrival<Item, K> = buffer.Arrival<Item, K>
@@ -488,166 +259,4 @@ pub spec fn Shuffler.gives_for_key(self, key: K, from: Int) -> Bool {
       if is_eligible(oldest, @terms(), @order()) { from == oldest } else { not @holds(from, key) }
     }
   }
-}
-
-spec fn entrants_of<Item: Owned, K: Key + Copy + Owned>(
-  buffer: Buffer<Item, K>,
-  schedule: Schedule?,
-) -> [Int] {
-  if schedule is some(scheduled) { scheduled.entrants() } else { buffer.ready.keys() }
-}
-
-// A wanted item wins exactly when it's eligible, with no draw. Failing that, so does a pressed one.
-// Otherwise, or if none is wanted, the draw is fair.
-spec fn is_right_pick(
-  winner: Int,
-  wanted: Int?,
-  entrants: [Int],
-  terms: [Terms],
-  order: [Int],
-  rng_before: random.Rng,
-  rng_after: random.Rng,
-) -> Bool {
-  if wanted is some(position) {
-    if is_eligible(position, terms, order) { return winner == position and rng_after == rng_before }
-    if winner == position { return false }
-    if rules.is_pressed_eligible(terms, order) {
-      return rules.is_pressed(winner, terms) and rng_after == rng_before
-    }
-  }
-
-  is_fair_draw(winner, entrants, terms, order, rng_before, rng_after)
-}
-
-// Either the winner was the only eligible item and the generator was left alone, or else the
-// entrants were all of the eligible ones, once each, and the generator's next number chose.
-spec fn is_fair_draw(
-  winner: Int,
-  entrants: [Int],
-  terms: [Terms],
-  order: [Int],
-  rng_before: random.Rng,
-  rng_after: random.Rng,
-) -> Bool {
-  if rng_after == rng_before
-      and every from: Int { is_eligible(from, terms, order) == (from == winner) } {
-    return true
-  }
-
-  are_the_eligible(entrants, terms, order)
-    and is_drawn_from(entrants, winner, rng_before, rng_after)
-}
-
-spec fn all_have(limits: Limits, terms: [Terms]) -> Bool {
-  every own in terms { own.earlier == limits.earlier and own.later == limits.later }
-}
-
-// Whether there's a schedule if any item needs one, and it's true to the history and no larger than
-// the limits allow.
-spec fn is_up_to_date(schedule: Schedule?, limits: Limits, terms: [Terms], order: [Int]) -> Bool {
-  scheduled = schedule else return all_have(limits, terms)
-  scheduled.mirrors(terms, order)
-    and scheduled.width() <= 4 * (limits.earlier + 1)
-    and every own in terms { own.earlier <= limits.earlier and own.later <= limits.later }
-}
-
-spec fn queues_are_keys<Item, K: Equal>(terms: [Terms], pushed: [Arrival<Item, K>]) -> Bool {
-  terms.size == pushed.size
-    and (every from, own in terms { own.queue <= from })
-    and every a in 0..terms.size {
-      every b in 0..terms.size {
-        (terms[a].queue == terms[b].queue) == (a == b or share_key(pushed, a, b))
-      }
-    }
-}
-
-// A queue is named after the position of its first item.
-spec fn queue_for<Item, K: Equal>(key: K?, pushed: [Arrival<Item, K>], terms: [Terms]) -> Int {
-  if key is not none
-      and pushed.find_where(arrival => arrival.key == key) is some(at)
-      and terms.get(at) is some(own) {
-    return own.queue
-  }
-
-  pushed.size
-}
-
-spec fn kept_to<Item: Owned, K: Key + Copy + Owned>(
-  buffer: Buffer<Item, K>,
-  limits: Limits,
-) -> Bool {
-  (every to, from in buffer.departures { from - limits.earlier <= to <= from + limits.later })
-    and every from, _ in buffer.held { buffer.departures.size <= from + limits.later }
-}
-
-proof fn ready_is_front<Item: Owned, K: Key + Copy + Owned>(
-  buffer: Buffer<Item, K>,
-  terms: [Terms],
-) {
-  require queues_are_keys(terms, buffer.arrivals)
-
-  claim every from: Int {
-    buffer.held.has(from) == rules.is_held(from, terms, buffer.departures)
-  }
-
-  claim every from: Int {
-    buffer.ready.has(from)
-      == (buffer.held.has(from) and rules.is_front(from, terms, buffer.departures))
-  }
-}
-
-proof fn sound_is_kept_to<Item: Owned, K: Key + Copy + Owned>(
-  buffer: Buffer<Item, K>,
-  limits: Limits,
-  terms: [Terms],
-) {
-  require is_sound(terms, buffer.departures), terms.size == buffer.arrived
-  require every own in terms { own.earlier <= limits.earlier and own.later <= limits.later }
-
-  claim kept_to(buffer, limits)
-  claim every to, from in buffer.departures { rules.is_on_time(from, to, terms) }
-
-  rules.none_is_late(terms, buffer.departures)
-  prove every from, _ in buffer.held {
-    rules.is_held(from, terms, buffer.departures) and terms[from].later <= limits.later
-  }
-}
-
-// The item that a held one follows is the newest in its queue, of those that are before it.
-proof fn link_is_back<Item: Owned, K: Key + Copy + Owned>(
-  schedule: Schedule,
-  buffer: Buffer<Item, K>,
-  terms: [Terms],
-  position: Int,
-  ahead: Int?,
-) {
-  require queues_are_keys(terms, buffer.arrivals), buffer.held.has(position)
-  require schedule.copies(terms, buffer.departures, position)
-  require ahead is not some(older) or buffer.held.get(older)?.follower == position
-  require every _, entry in buffer.held { entry.follower != position or ahead is not none }
-
-  claim schedule.is_back_of(terms[position].queue, ahead)
-
-  prove every older in 0..position {
-    if buffer.held.has(older) and share_key(buffer.arrivals, older, position) {
-      ahead is some(at) and older <= at
-    }
-  } by {
-    buffer.something_is_ahead(older, position)
-  }
-}
-
-// The item that follows a held one is the next in its queue.
-proof fn link_is_forward<Item: Owned, K: Key + Copy + Owned>(
-  schedule: Schedule,
-  buffer: Buffer<Item, K>,
-  terms: [Terms],
-  position: Int,
-) {
-  require queues_are_keys(terms, buffer.arrivals), buffer.held.has(position)
-  require schedule.mirrors(terms, buffer.departures)
-
-  claim schedule.is_followed_by(position, buffer.held[position].follower)
-
-  prove every other: Int { schedule.has(other) == buffer.held.has(other) }
 }
