@@ -43,14 +43,14 @@ pub type Shuffler<Item: Owned, K: Key + Copy + Owned = Text> {
   schedule: Schedule?,
   rng: random.Rng,
 
-  // What each item was promised, and the items in the last scheduled draw, for proofs. They take no
-  // memory.
+  // What each item was promised, for proofs. It takes no memory.
   promised: ProofOnly<List<Terms>>,
-  entrants: ProofOnly<List<Int>>,
 }
   // Memory is bounded.
   claim @buffer.held.size <= @limits.earlier
-  // Nothing has come out beyond its limits, and nothing that's held is too late to meet them.
+  // Nothing has come out beyond the stream's limits, and nothing that's held is too late to meet
+  // them. This follows from the claims below, but only by the private lemma `sound_is_kept_to`. It
+  // stays so that callers' proofs can use it, as proved.stet's bound on a meter does.
   claim kept_to(@buffer, @limits)
   claim every to, from in @buffer.departures { rules.is_on_time(from, to, @promised) }
   claim is_sound(@promised, @buffer.departures) and queues_are_keys(@promised, @buffer.arrivals)
@@ -68,7 +68,6 @@ pub fn Shuffler.new(limits: Limits, seed: i128) -> Shuffler<Item, K> {
     schedule: none,
     rng: random.new(seed),
     promised: proof_only([]),
-    entrants: proof_only([]),
   }
 }
 
@@ -98,36 +97,16 @@ pub fn Shuffler.push(
   claim (result is none) == ((old self).held() < @limits.earlier)
   claim @has_released(result, (old self).order())
   claim if result is some(released) { @drew_fairly(released.from, old self) }
-
-  // With a schedule, the entrants come from a call that's never shown the generator.
-  claim if result is not none and @schedule is not none and @terms().last() is some(own) {
-    @entrants
-      == scheduled_next(
-        old @schedule,
-        old @buffer,
-        @limits,
-        Limits { earlier: own.earlier, later: own.later },
-        old key,
-        old @promised,
-        proof_only(own),
-      ).entrants()
-  }
-
   claim if result is none { @generator() == (old self).generator() }
   claim never panics except [out_of_places]
   claim terminates
 
-  own = Limits { earlier: tighter(earlier, @limits.earlier), later: tighter(later, @limits.later) }
-  spec terms = Terms {
-    earlier: own.earlier,
-    later: own.later,
-    queue: queue_for(key, @buffer.arrivals, @promised),
-  }
+  own = tightened(@limits, earlier, later)
+  spec terms = terms_for(own, key, @buffer.arrivals, @promised)
 
   proof rules.push_is_sound(@promised, @buffer.departures, terms)
-  if @schedule is not none or own != @limits {
-    @schedule =
-      scheduled_next(@schedule.take(), @buffer, @limits, own, key, @promised, proof_only(terms))
+  if needs_schedule(@schedule, @limits, own) {
+    @schedule = add_to_schedule(@schedule.take(), @buffer, @limits, own, key, @promised)
   }
 
   @promised = proof_only(@promised + [terms])
@@ -135,7 +114,6 @@ pub fn Shuffler.push(
   if @buffer.held.size <= @limits.earlier { return none }
 
   proof ready_is_front(@buffer, @promised)
-  @entrants = proof_only(entrants_of(@buffer, @schedule))
   release(edit @buffer, edit @schedule, @limits, wanted: none, edit @rng, @promised)
 }
 
@@ -227,19 +205,8 @@ pub spec fn Shuffler.has_released(self, returned: Released<Item>?, before: [Int]
 }
 
 // Whether the item that a call released was drawn fairly. `before` is the shuffler before the call.
-// The entrants are lined up without looking at the generator, so their order can't rig the draw.
 pub spec fn Shuffler.drew_fairly(self, from: Int, before: Shuffler<Item, K>) -> Bool {
-  newcomer = before.pushed().size
-  entrants = if @pushed().size == newcomer {
-    entrants_of(before.buffer, before.schedule)
-  } else if @schedule is not none {
-    @entrants
-  } else {
-    before.buffer.ready.keys()
-      + if rules.is_front(newcomer, @terms(), before.order()) { [newcomer] } else { [] }
-  }
-
-  is_fair_draw(from, entrants, @terms(), before.order(), before.rng, @rng)
+  is_fair_draw(from, @entrants_since(before), @terms(), before.order(), before.rng, @rng)
 }
 
 // Whether the item from this place has the key, and hasn't come out.

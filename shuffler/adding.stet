@@ -3,27 +3,38 @@
 
 part of leash
 
-fn tighter(own: Places?, stream: Places) -> Places { min(own else stream, stream) }
+// The limits that apply to an item, which are the tighter of its own and the stream's.
+fn tightened(limits: Limits, earlier: Places?, later: Places?) -> Limits {
+  Limits {
+    earlier: min(earlier else limits.earlier, limits.earlier),
+    later: min(later else limits.later, limits.later),
+  }
+}
+
+fn needs_schedule(schedule: Schedule?, limits: Limits, own: Limits) -> Bool {
+  schedule is not none or own != limits
+}
 
 fn window_at(position: Size, limits: Limits) -> Window {
   Window { first: position - limits.earlier, last: i128(position) + limits.later }
 }
 
-// Schedules the item that's about to be added to the buffer, and starts a schedule if there's none.
-fn scheduled_next<Item: Owned, K: Key + Copy + Owned>(
+// Adds the item that's about to join the buffer to the schedule, and starts one if there's none.
+//
+// It takes the schedule and gives it back, since editing it in place slows a stream that has none.
+fn add_to_schedule<Item: Owned, K: Key + Copy + Owned>(
   take schedule: Schedule?,
   buffer: Buffer<Item, K>,
   limits: Limits,
   own: Limits,
   key: K?,
   terms: ProofOnly<List<Terms>>,
-  next: ProofOnly<Terms>,
 ) -> Schedule {
+  spec next = terms_for(own, key, buffer.arrivals, terms)
+
   proved require queues_are_keys(terms, buffer.arrivals) and buffer.held.size <= limits.earlier
   proved require is_up_to_date(schedule, limits, terms, buffer.departures)
-  proved require next.earlier == own.earlier <= limits.earlier
-    and next.later == own.later <= limits.later
-  proved require next.queue == queue_for(key, buffer.arrivals, terms)
+  proved require own.earlier <= limits.earlier and own.later <= limits.later
 
   claim is_up_to_date(result, limits, terms + [next], buffer.departures)
   claim never panics

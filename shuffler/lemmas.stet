@@ -26,6 +26,16 @@ spec fn queues_are_keys<Item, K: Equal>(terms: [Terms], pushed: [Arrival<Item, K
     }
 }
 
+// What a new item is promised.
+spec fn terms_for<Item, K: Equal>(
+  own: Limits,
+  key: K?,
+  pushed: [Arrival<Item, K>],
+  terms: [Terms],
+) -> Terms {
+  Terms { earlier: own.earlier, later: own.later, queue: queue_for(key, pushed, terms) }
+}
+
 // A queue is named after the position of its first item.
 spec fn queue_for<Item, K: Equal>(key: K?, pushed: [Arrival<Item, K>], terms: [Terms]) -> Int {
   if key is not none

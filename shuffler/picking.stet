@@ -34,7 +34,7 @@ inline fn release<Item: Owned, K: Key + Copy + Owned>(
   claim is_right_pick(
     result.from,
     wanted,
-    entrants_of(old buffer, old schedule),
+    entrants_of(old buffer.ready.keys(), old schedule),
     terms,
     old buffer.departures,
     old rng,
@@ -156,11 +156,28 @@ fn due_item<Item: Owned, K: Key + Copy + Owned>(buffer: Buffer<Item, K>, limits:
 
 // The claims are written in these terms, which are never compiled.
 
-spec fn entrants_of<Item: Owned, K: Key + Copy + Owned>(
-  buffer: Buffer<Item, K>,
-  schedule: Schedule?,
-) -> [Int] {
-  if schedule is some(scheduled) { scheduled.entrants() } else { buffer.ready.keys() }
+// The items in a draw. With no schedule, they're all of those that are ready.
+spec fn entrants_of(ready: [Int], schedule: Schedule?) -> [Int] {
+  if schedule is some(scheduled) { scheduled.entrants() } else { ready }
+}
+
+// The items in a call's draw, in the order that the random number picks from. They come from what
+// was held before the call and any item that it pushed. The generator plays no part, so their order
+// can't rig the draw.
+spec fn Shuffler.entrants_since(self, before: Shuffler<Item, K>) -> [Int] {
+  var ready = before.buffer.ready.keys(), schedule = before.schedule
+  newcomer = before.pushed().size
+  if @pushed().get(newcomer) is some(arrival) and @terms().get(newcomer) is some(terms) {
+    own = tightened(before.limits, terms.earlier, terms.later)
+    if needs_schedule(schedule, before.limits, own) {
+      schedule =
+        add_to_schedule(schedule, before.buffer, before.limits, own, arrival.key, before.promised)
+    }
+
+    if rules.is_front(newcomer, @terms(), before.order()) { ready += [newcomer] }
+  }
+
+  entrants_of(ready, schedule)
 }
 
 // A wanted item wins exactly when it's eligible, with no draw. Failing that, so does a pressed one.
