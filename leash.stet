@@ -7,6 +7,7 @@ import random
 import ./buffer { Buffer, share_key }
 import ./meter
 import ./places { out_of_places }
+import ./pop_key { case_of, left_out }
 import ./rules { are_the_eligible, is_drawn_from, is_eligible, is_sound }
 import ./schedule { Schedule, Window }
 
@@ -27,12 +28,9 @@ pub data Limits { earlier: Places, later: Places }
 // An item, with its places in the input and in the output. Both count from 0.
 pub data Released<Item> { item: Item, from: Size, to: Size }
 
-// What `pop` takes as its key. Pass a K, and Stet wraps it.
-//
-// The layers keep a key that's missing apart from one that's left out, which is `some(some(none))`.
-// Stet never wraps an optional, so it refuses a `K?`, and the `K??` from a table of optional keys.
-// A chain or a branch that comes to none gives the outermost none, which matches no item.
-pub type PopKey<K> = K???
+// What `pop` takes as its key. Pass a K, or leave it out. An optional key has to be unwrapped
+// first.
+pub type PopKey<K> = pop_key.PopKey<K>
 
 // K is the type of the keys. It can be left out if they're Text, or if there are none.
 pub type Shuffler<Item: Owned, K: Key + Copy + Owned = Text> {
@@ -125,26 +123,28 @@ pub fn Shuffler.push(
 // another's, an item that doesn't have the key is released instead: one that could come to be in
 // the way, or else one that's drawn at random. So call it until it returns none, and pass on all
 // that it gives you. A key of none releases nothing.
-pub fn Shuffler.pop(edit self, key: PopKey<K> = some(some(none))) -> Released<Item>? {
-  spec is_plain = key is some(some(none))
-
+pub fn Shuffler.pop(edit self, key: PopKey<K> = left_out()) -> Released<Item>? {
   claim @limits == old @limits
     and identical(@pushed(), (old self).pushed())
     and @terms() == (old self).terms()
-  claim (result is not none) == match key {
-    some(some(some(chosen))) => (old self).holds_key(chosen)
-    else => is_plain and (old self).held() > 0
+  claim (result is not none) == match case_of(key) {
+    :left_out => (old self).held() > 0
+    :missing => false
+    :given(chosen) => (old self).holds_key(chosen)
   }
 
   claim @has_released(result, (old self).order())
-  claim if is_plain and result is some(released) { @drew_fairly(released.from, old self) }
-  claim if key is some(some(some(chosen))) and result is some(released) {
+  claim if case_of(key) is :left_out and result is some(released) {
+    @drew_fairly(released.from, old self)
+  }
+
+  claim if case_of(key) is :given(chosen) and result is some(released) {
     (old self).gives_for_key(chosen, released.from)
   }
 
   // The key's own item takes no draw. Another is drawn as in a plain pop, unless a pressed one can
   // go.
-  claim if key is some(some(some(chosen))) and result is some(released) {
+  claim if case_of(key) is :given(chosen) and result is some(released) {
     if (old self).holds(released.from, chosen) {
       @generator() == (old self).generator()
     } else if rules.is_pressed_eligible(@terms(), (old self).order()) {
@@ -160,8 +160,12 @@ pub fn Shuffler.pop(edit self, key: PopKey<K> = some(some(none))) -> Released<It
   claim terminates
 
   if @buffer.held.is_empty() { return none }
-  some(some(given)) = key else return none
-  wanted = if given is some(chosen) { some(try @buffer.oldest_with(chosen)) } else { none }
+  wanted = match case_of(key) {
+    :left_out => none
+    :missing => return none
+    :given(chosen) => some(try @buffer.oldest_with(chosen))
+  }
+
   release(edit @buffer, edit @schedule, @limits, wanted, edit @rng, @promised)
 }
 
