@@ -312,8 +312,8 @@ your function that calls the shuffler, as test/importers/parcels.stet does. Your
 those of this package's claims that yours need.
 
 **Only tested:**
-- Picks are even when nothing is due, in buffers of up to 300, and among urgent items, in groups of up
-  to 50.
+- Picks are even when nothing is due, in buffers of up to 300, and among items that have no place
+  to spare, in groups of up to 50.
 - Every allowed order can come out, for streams of five items, and for repeated bursts of four.
 - A seed repeats its order, and limits that are no tighter than the stream's don't change it.
 - Closing a key releases the fewest other items that it can, whatever is drawn in buffers of up to six,

@@ -1,6 +1,6 @@
-// Keeps items in order of deadline, and sees when the first few need all of the next places. An
-// item is known by its position, and is open if nothing but other items' deadlines can keep it
-// back.
+// Keeps the pressed items in order of deadline, and sees when the first few are critical, since
+// they need all of the next places. An item is known by its position, and is open if nothing but
+// other items' deadlines can keep it back.
 
 import ./tree { Summary, Tree, vacant }
 
@@ -100,7 +100,7 @@ fn Lineup.fill_next(edit self, slot: Slot) {
   @slots.push(slot)
 }
 
-// This and `remove` do nothing if the item isn't lined up.
+// This and `remove` do nothing if the item isn't in the lineup.
 internal fn Lineup.open(edit self, position: Int) {
   claim @deadline_of(position) == (old self).deadline_of(position)
     and @is_open(position) == @has(position)
@@ -125,9 +125,10 @@ internal fn Lineup.remove(edit self, position: Int) {
   @tree.set(at, vacant)
 }
 
-// Finds the fewest items at the front that have to take every place from `now` to the last of their
-// deadlines, and returns how many of those are open. Returns none if every item can wait.
-internal fn Lineup.urgent_count(self, now: Size) -> Size? {
+// Finds the critical items, which are the fewest that have to take every place from `now` to the
+// last of their deadlines, and returns how many of those are open. Returns none if every item can
+// wait.
+internal fn Lineup.critical_count(self, now: Size) -> Size? {
   claim @is_right_count(result, now)
   claim never panics
   claim terminates
@@ -156,7 +157,7 @@ internal fn Lineup.open_item(self, rank: Size) -> Int {
 }
 
 // The position of the open item with the soonest deadline.
-internal fn Lineup.first_open(self) -> Int? {
+internal fn Lineup.most_pressed(self) -> Int? {
   claim result == @open_items().first()
   claim never panics
   claim terminates
@@ -262,21 +263,21 @@ internal spec fn Lineup.can_all_wait(self, now: Int) -> Bool {
 // The open items, in order.
 internal spec fn Lineup.open_items(self) -> [Int] { @open_before(@slots.size) }
 
-// Whether `urgent_count` is right. If the items can all meet their deadlines then `place` is the
+// Whether `critical_count` is right. If the items can all meet their deadlines then `place` is the
 // first that has none to spare, and the count is of the open items that are due by then.
 internal spec fn Lineup.is_right_count(self, count: Size?, now: Int) -> Bool {
-  urgent = count else return @can_all_wait(now)
-  urgent <= @open_items().size and any place: Int { @is_urgent_until(place, urgent, now) }
+  critical = count else return @can_all_wait(now)
+  critical <= @open_items().size and any place: Int { @is_critical_until(place, critical, now) }
 }
 
-internal spec fn Lineup.is_urgent_until(self, place: Int, urgent: Int, now: Int) -> Bool {
-  0 <= urgent <= @open_items().size
+internal spec fn Lineup.is_critical_until(self, place: Int, critical: Int, now: Int) -> Bool {
+  0 <= critical <= @open_items().size
     and (any position: Int { @deadline_of(position) == place })
     and not @has_room(now, place, 1)
     and (every sooner in now..place { @has_room(now, sooner, 1) })
     and if @has_room(now, place, 0) {
       every position: Int {
-        @open_items()[..urgent].has(position)
+        @open_items()[..critical].has(position)
           == (@is_open(position) and @is_due_by(position, place))
       }
     }
@@ -431,7 +432,7 @@ proof fn Lineup.first_without_time(self, last: Int, now: Size) {
   require last >= 0, @can_wait_before(last, now), not @can_wait_before(last + 1, now)
 
   claim last < @slots.size
-    and @is_urgent_until(@slots[last].deadline, @open_before(last + 1).size, now)
+    and @is_critical_until(@slots[last].deadline, @open_before(last + 1).size, now)
 
   place = @slots[last].deadline
   @counted_by_slot(place)

@@ -2,6 +2,20 @@
 //
 // They're about a stream's history. `terms` has what each pushed item was promised, and `order` has
 // the position of each item that has come out. The others are held.
+//
+// The whole package uses these words for a held item. Each implies those above it.
+// - It's at the *front* of its queue if all of the older items with its key have come out.
+// - *Ready* is the buffer's word for that. The buffer knows nothing of limits.
+// - It's *open* if it's ready, and the next place isn't too early for it.
+// - It's *eligible* if it's open, and taking that place leaves the others room to meet their
+//   deadlines. A draw is among exactly these.
+//
+// These are about deadlines.
+// - An item is *pressed* if it, or a younger one with its key, has to be out by the place where the
+//   newest item went in. The schedule keeps these in its lineup.
+// - Some pressed items are *critical* if they need every place from the next one to the last of
+//   their deadlines. Then only the open ones in the smallest such group are eligible.
+// - *Urgent* only means that an item was pushed with a small `later`.
 
 import random
 
@@ -216,13 +230,13 @@ internal proof fn something_is_eligible(terms: [Terms], order: [Int]) {
 
   claim any from in 0..terms.size { is_eligible(from, terms, order) }
 
-  oldest_urgent_is_eligible(order.size, terms, order)
+  oldest_critical_is_eligible(order.size, terms, order)
 }
 
 // Goes on to the first place that has none to spare, or else to the end. Then the oldest of the
 // items that are due by it, or of them all, went in no later than the next place, and so can take
 // it.
-proof fn oldest_urgent_is_eligible(place: Int, terms: [Terms], order: [Int]) {
+proof fn oldest_critical_is_eligible(place: Int, terms: [Terms], order: [Int]) {
   require is_sound(terms, order), order.size <= place <= terms.size, order.size < terms.size
   require every sooner in order.size..place {
     count_due_by(sooner, terms, order) <= sooner - order.size
@@ -237,7 +251,7 @@ proof fn oldest_urgent_is_eligible(place: Int, terms: [Terms], order: [Int]) {
     oldest = first_of(terms.size, from => not order.has(from))
     eligible_when(oldest, terms, order)
   } else if count_due_by(place, terms, order) <= place - order.size {
-    oldest_urgent_is_eligible(place + 1, terms, order)
+    oldest_critical_is_eligible(place + 1, terms, order)
   } else {
     oldest = first_of(place + 1, from => not order.has(from) and is_due_by(from, place, terms))
     eligible_when(oldest, terms, order)

@@ -1,14 +1,14 @@
 // Works out which items may take the next place, when each has limits of its own.
 //
-// An item is open if it isn't too early for it, and no older one with its key is held. The held
-// items can all keep their limits so long as no more are due by any place than there are places up
-// to it. If some need every one of those places, the pick has to be an open one of theirs.
-// Otherwise it can be any open item.
+// The top of rules.stet defines open, pressed and critical. The held items can all keep their
+// limits so long as no more are due by any place than there are places up to it. If some need every
+// one of those places, they're critical, and the pick has to be an open one of theirs. Otherwise it
+// can be any open item.
 //
 // No item is due before its own position. So an item that's pushed can't add to those that are due
 // by an earlier place, and a deadline can't narrow the pick until the input has reached it. Only
-// then is an item lined up, along with the older ones of its key. That way each is lined up once,
-// in order of deadline, however often it's hurried.
+// then is an item pressed, along with the older ones of its key. The lineup has exactly the pressed
+// items. Each joins it once, in order of deadline, however often it's hurried.
 
 import random
 import ./agenda { Agenda }
@@ -30,6 +30,7 @@ pub type Schedule {
   openings: Agenda,
   // The items whose last place the input hasn't reached.
   deadlines: Agenda,
+  // The pressed items, in order of deadline.
   lineup: Lineup,
 
   // The newest position so far, and each item's queue, for proofs. They take no memory.
@@ -77,15 +78,15 @@ internal fn Schedule.add(
   @deadlines.add(window.last, position)
   proof @entered(old self, position, queue)
   if ahead is none { @reach_front(position) }
-  @line_up_through(position)
+  @press_through(position)
 }
 
-// Lines up the items whose last place the input has now reached.
-fn Schedule.line_up_through(edit self, position: Size) {
+// Presses the items whose last place the input has now reached.
+fn Schedule.press_through(edit self, position: Size) {
   proved require @is_consistent(none)
     and @openings.is_clear_before(@now + 1)
     and @newest == position
-  proved require @is_lined_up_first()
+  proved require @deadlines_follow_lineup()
 
   claim identical(self, Schedule { ..old self, deadlines: @deadlines, lineup: @lineup })
   claim @is_valid() and @width() <= max((old self).width(), 4 * @size())
@@ -93,16 +94,17 @@ fn Schedule.line_up_through(edit self, position: Size) {
   claim terminates
 
   while @deadlines.take_next(reached: position) is some(due) {
-    invariant @is_consistent(none) and @is_lined_up_first()
+    invariant @is_consistent(none) and @deadlines_follow_lineup()
     invariant @width() <= max((old self).width(), 4 * @size())
     decreases @deadlines.size()
 
-    @line_up(due.position, Size(due.place))
+    @press(due.position, Size(due.place))
   }
 }
 
-// Lines up an item and the older ones of its key, apart from those with an earlier deadline.
-fn Schedule.line_up(edit self, due: Int, deadline: Size) {
+// Adds an item and the older ones of its key to the lineup, apart from those that are already
+// pressed.
+fn Schedule.press(edit self, due: Int, deadline: Size) {
   proved require @is_linked()
     and @lineup_agrees()
     and @is_hurried()
@@ -129,7 +131,7 @@ fn Schedule.line_up(edit self, due: Int, deadline: Size) {
     invariant next is not some(at)
       or 0 <= at <= due and (not @entries.has(at) or @share_queue(at, due))
 
-    // The items that it has passed are lined up, and nothing else has changed.
+    // The items that it has passed are pressed, and nothing else has changed.
     invariant every other: Int {
       @lineup.deadline_of(other)
         == if (old self).lineup.has(other) {
@@ -160,13 +162,13 @@ internal fn Schedule.pick(self, edit rng: random.Rng) -> Int {
   claim never panics
   claim terminates
 
-  urgent = @lineup.urgent_count(@now) else return @open.key_at(rng.below(@open.size))
-  @lineup.open_item(rng.below(urgent))
+  critical = @lineup.critical_count(@now) else return @open.key_at(rng.below(@open.size))
+  @lineup.open_item(rng.below(critical))
 }
 
-// Picks the wanted item if it may take the next place. Otherwise it picks the open item that's
-// first in the lineup, which is the one most likely to be in the way, then or later. If there's
-// none, it draws one.
+// Picks the wanted item if it may take the next place. Otherwise it picks the most pressed of the
+// open items, which is the one most likely to be in the way, then or later. If there's none, it
+// draws one.
 internal fn Schedule.pick_toward(self, wanted: Int, edit rng: random.Rng) -> Int {
   proved require @is_valid() and @entrants().size > 0
 
@@ -183,12 +185,13 @@ internal fn Schedule.pick_toward(self, wanted: Int, edit rng: random.Rng) -> Int
   claim terminates
 
   if @open.has(wanted) {
-    urgent = @lineup.urgent_count(@now) else return wanted
-    if @lineup.is_among_first(wanted, urgent) { return wanted }
+    critical = @lineup.critical_count(@now) else return wanted
+    if @lineup.is_among_first(wanted, critical) { return wanted }
   }
 
-  // An item that isn't lined up can wait for all the rest, so any of those will do.
-  @lineup.first_open() else @pick(edit rng)
+  // If no open item is pressed, none is in the way more than another. The pick then has to be an
+  // even draw, so that a close shuffles what it lets out.
+  @lineup.most_pressed() else @pick(edit rng)
 }
 
 // Gives the next place to an open item. `follower` is the oldest other held item with its key.
@@ -300,8 +303,8 @@ internal spec fn Schedule.is_same_but_for(self, position: Int, before: Schedule)
 
 // The items in the draw, in the order that the generator's number picks from.
 internal spec fn Schedule.entrants(self) -> [Int] {
-  urgent = @lineup.urgent_count(@now) else return @open.keys()
-  @lineup.open_items()[..urgent]
+  critical = @lineup.critical_count(@now) else return @open.keys()
+  @lineup.open_items()[..critical]
 }
 
 internal spec fn Schedule.most_pressed(self) -> Int? { @lineup.open_items().first() }
@@ -370,7 +373,7 @@ spec fn Schedule.is_consistent(self, arriving: Int?) -> Bool {
     and @lineup.is_all_due_by(@newest)
 }
 
-spec fn Schedule.is_lined_up_first(self) -> Bool {
+spec fn Schedule.deadlines_follow_lineup(self) -> Bool {
   every place: i128, position: Int {
     if @deadlines.has(place, position) { @lineup.is_all_due_by(place) }
   }
@@ -422,7 +425,7 @@ spec fn Schedule.lineup_agrees(self) -> Bool {
   }
 }
 
-// Each item is either waiting for the input to reach its last place, or lined up in time for it.
+// Each item is either waiting for the input to reach its last place, or pressed in time for it.
 spec fn Schedule.tracks_deadlines(self) -> Bool {
   (every place: i128, position: Int {
     if @deadlines.has(place, position) { @entries.get(position)?.window.last == place }
@@ -432,7 +435,7 @@ spec fn Schedule.tracks_deadlines(self) -> Bool {
     }
 }
 
-// An item that's lined up hurries the older ones in its queue, and none is hurried for nothing.
+// An item that's pressed hurries the older ones in its queue, and none is hurried for nothing.
 spec fn Schedule.is_hurried(self) -> Bool {
   (every position, _ in @entries {
     every older, _ in @entries {
@@ -471,7 +474,7 @@ proof fn Schedule.entered(self, before: Schedule, position: Int, queue: Int) {
     @is_consistent(none)
   }
 
-  claim @is_lined_up_first() and @openings.is_clear_before(@now + 1)
+  claim @deadlines_follow_lineup() and @openings.is_clear_before(@now + 1)
 
   prove before.is_consistent(none) and not before.entries.has(position)
   prove @is_linked()
@@ -549,16 +552,16 @@ internal proof fn Schedule.entrants_are_eligible(self, terms: [Terms], order: [I
 
   @agrees_with_rules(terms, order)
   @counts_agree_with_rules(terms, order)
-  if @lineup.urgent_count(@now) is some(urgent) {
+  if @lineup.critical_count(@now) is some(critical) {
     prove every place: Int {
-      if @lineup.is_urgent_until(place, urgent, @now) {
+      if @lineup.is_critical_until(place, critical, @now) {
         every position: Int {
           @entrants().has(position)
             == (@is_open(position) and rules.leaves_room(position, terms, order))
         }
       }
     } by {
-      @urgent_leave_room(place, urgent, terms, order)
+      @critical_leave_room(place, critical, terms, order)
     }
   }
 
@@ -571,8 +574,8 @@ internal proof fn Schedule.entrants_are_eligible(self, terms: [Terms], order: [I
   }
 }
 
-// The pressed items are those that are lined up.
-internal proof fn Schedule.pressed_are_lined_up(self, terms: [Terms], order: [Int]) {
+// The lineup's first open item is pressed, and if it has none then no pressed item is eligible.
+internal proof fn Schedule.most_pressed_is_right(self, terms: [Terms], order: [Int]) {
   require @mirrors(terms, order), rules.is_sound(terms, order)
 
   claim if @most_pressed() is some(position) {
@@ -585,13 +588,19 @@ internal proof fn Schedule.pressed_are_lined_up(self, terms: [Terms], order: [In
   prove @lineup_agrees() and @lineup.is_all_due_by(@newest)
 }
 
-proof fn Schedule.urgent_leave_room(self, place: Int, urgent: Int, terms: [Terms], order: [Int]) {
+proof fn Schedule.critical_leave_room(
+  self,
+  place: Int,
+  critical: Int,
+  terms: [Terms],
+  order: [Int],
+) {
   require @mirrors(terms, order),
     rules.is_sound(terms, order),
-    @lineup.is_urgent_until(place, urgent, @now)
+    @lineup.is_critical_until(place, critical, @now)
 
   claim every position: Int {
-    @lineup.open_items()[..urgent].has(position)
+    @lineup.open_items()[..critical].has(position)
       == (@is_open(position) and rules.leaves_room(position, terms, order))
   }
 

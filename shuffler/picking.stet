@@ -85,7 +85,7 @@ fn scheduled_pick<Item: Owned, K: Key + Copy + Owned>(
 
   proof rules.something_is_eligible(terms, buffer.departures)
   proof schedule.entrants_are_eligible(terms, buffer.departures)
-  proof schedule.pressed_are_lined_up(terms, buffer.departures)
+  proof schedule.most_pressed_is_right(terms, buffer.departures)
   from = if wanted is some(position) {
     schedule.pick_toward(position, edit rng)
   } else {
