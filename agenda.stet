@@ -13,8 +13,6 @@ internal fn Agenda.new() -> Agenda {
   Agenda { entries: SortedMap.new() }
 }
 
-internal fn Agenda.is_empty(self) -> Bool { @entries.is_empty() }
-
 internal fn Agenda.add(edit self, place: i128, position: Int) {
   // A SortedMap panics when it's full.
   require @entries.size < 1 << 48

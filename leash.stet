@@ -5,6 +5,7 @@ pub module
 
 import random
 import ./buffer { Buffer, share_key }
+import ./lineup { slots_per_item }
 import ./meter
 import ./places { out_of_places }
 import ./pop_key { case_of, left_out }
@@ -196,6 +197,9 @@ pub proof fn Shuffler.schedule_is_bounded(self) {
   if @schedule is some(schedule) {
     schedule.size_is_bounded(@buffer.held.keys())
     schedule.footprint_is_bounded()
+
+    // That's five entries for each item and three for each of its four slots, which makes 17.
+    prove schedule.footprint() <= (5 + 3 * slots_per_item) * (@limits.earlier + 1)
   }
 }
 

@@ -4,6 +4,10 @@
 
 import ./tree { Summary, Tree, vacant }
 
+// The most slots that the tree has for each item, just after it's rebuilt. Leaving half of it free
+// doubles the number, and rounding up to a power of 2 may double that.
+internal const slots_per_item = 4
+
 type Status = closed | open | gone
 data Slot { position: Int, deadline: Size, status: Status }
 
@@ -47,7 +51,7 @@ internal fn Lineup.append(edit self, position: Int, deadline: Size, is_open: Boo
 
   claim @deadline_of(position) == deadline and @is_open(position) == is_open
   claim @is_same_but_for(position, old self)
-  claim @width() <= max((old self).width(), 4 * @size())
+  claim @width() <= max((old self).width(), slots_per_item * @size())
   claim never panics
   claim terminates
 
@@ -62,11 +66,12 @@ fn Lineup.compacted(self) -> Lineup {
       and result.is_open(position) == @is_open(position)
   }
 
-  claim result.size() == @size() and result.slots.size < result.width() <= 4 * @size() + 2
+  claim result.size() == @size()
+    and result.slots.size < result.width() <= slots_per_item * @size() + 2
 
   var fresh = Lineup(2 * @slot_of.size + 1)
   for at, slot in @slots {
-    invariant 2 * @size() < fresh.width() <= 4 * @size() + 2
+    invariant 2 * @size() < fresh.width() <= slots_per_item * @size() + 2
     invariant fresh.slots.size == fresh.size()
       and fresh.size() == @slots[..at].count(each => each.status != :gone)
     invariant every position: Int {

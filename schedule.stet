@@ -12,7 +12,7 @@
 
 import random
 import ./agenda { Agenda }
-import ./lineup { Lineup }
+import ./lineup { Lineup, slots_per_item }
 import ./rules { Terms }
 
 // The first and last places that an item may take. A large limit puts `last` beyond an Int.
@@ -67,7 +67,8 @@ internal fn Schedule.add(
 
   claim @is_valid() and @now == old @now and @newest == position
   claim @holds(position, window, queue) and @is_same_but_for(position, old self)
-  claim @size() == (old self).size() + 1 and @width() <= max((old self).width(), 4 * @size())
+  claim @size() == (old self).size() + 1
+    and @width() <= max((old self).width(), slots_per_item * @size())
   claim never panics
   claim terminates
 
@@ -89,13 +90,13 @@ fn Schedule.press_through(edit self, position: Size) {
   proved require @deadlines_follow_lineup()
 
   claim identical(self, Schedule { ..old self, deadlines: @deadlines, lineup: @lineup })
-  claim @is_valid() and @width() <= max((old self).width(), 4 * @size())
+  claim @is_valid() and @width() <= max((old self).width(), slots_per_item * @size())
   claim never panics
   claim terminates
 
   while @deadlines.take_next(reached: position) is some(due) {
     invariant @is_consistent(none) and @deadlines_follow_lineup()
-    invariant @width() <= max((old self).width(), 4 * @size())
+    invariant @width() <= max((old self).width(), slots_per_item * @size())
     decreases @deadlines.size()
 
     @press(due.position, Size(due.place))
@@ -119,7 +120,7 @@ fn Schedule.press(edit self, due: Int, deadline: Size) {
     }
   }
 
-  claim @width() <= max((old self).width(), 4 * @size())
+  claim @width() <= max((old self).width(), slots_per_item * @size())
   claim never panics
   claim terminates
 
@@ -127,7 +128,7 @@ fn Schedule.press(edit self, due: Int, deadline: Size) {
   while next is some(position)
       and @entries.get(position) is some(entry)
       and not @lineup.has(position) {
-    invariant @lineup_agrees() and @width() <= max((old self).width(), 4 * @size())
+    invariant @lineup_agrees() and @width() <= max((old self).width(), slots_per_item * @size())
     invariant next is not some(at)
       or 0 <= at <= due and (not @entries.has(at) or @share_queue(at, due))
 
@@ -524,6 +525,9 @@ internal proof fn Schedule.size_is_bounded(self, positions: [Int]) {
   pigeonhole(@entries.keys(), position => position, positions)
 }
 
+// An item has at most five entries: in `entries`, in `open`, in each agenda and in the lineup's
+// index.
+// A slot has at most three: itself, and two nodes of the tree.
 internal proof fn Schedule.footprint_is_bounded(self) {
   require @is_valid()
 

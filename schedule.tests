@@ -50,7 +50,7 @@ test "nothing is kept of an item that has left, however far off its deadline was
 
   for position in 0..100 { schedule.remove(position, follower: none) }
   expect schedule.entries.is_empty() and schedule.open.is_empty()
-  expect schedule.openings.is_empty() and schedule.deadlines.is_empty()
+  claim schedule.openings.size() == 0 and schedule.deadlines.size() == 0
 }
 
 test "a wanted item is picked unless others need the place" {

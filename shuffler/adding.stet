@@ -60,7 +60,7 @@ fn schedule_for<Item: Owned, K: Key + Copy + Owned>(
   proved require queues_are_keys(terms, buffer.arrivals) and all_have(limits, terms)
 
   claim result.copies(terms, buffer.departures, terms.size)
-    and result.width() <= 4 * buffer.held.size + 1
+    and result.width() <= slots_per_item * buffer.held.size + 1
   claim never panics
   claim terminates
 
@@ -73,7 +73,7 @@ fn schedule_for<Item: Owned, K: Key + Copy + Owned>(
   prove every position: Int { positions.has(position) == buffer.held.has(position) }
   for at, position in positions {
     invariant schedule.copies(terms, buffer.departures, positions.get(at) else terms.size)
-    invariant schedule.size() == at and schedule.width() <= 4 * at + 1
+    invariant schedule.size() == at and schedule.width() <= slots_per_item * at + 1
     invariant every follower, older in ahead { buffer.held.get(older)?.follower == follower }
     invariant every older, entry in buffer.held {
       if older < (positions.get(at) else terms.size) and entry.follower is some(follower) {

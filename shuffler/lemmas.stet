@@ -12,7 +12,7 @@ spec fn all_have(limits: Limits, terms: [Terms]) -> Bool {
 spec fn is_up_to_date(schedule: Schedule?, limits: Limits, terms: [Terms], order: [Int]) -> Bool {
   scheduled = schedule else return all_have(limits, terms)
   scheduled.mirrors(terms, order)
-    and scheduled.width() <= 4 * (limits.earlier + 1)
+    and scheduled.width() <= slots_per_item * (limits.earlier + 1)
     and every own in terms { own.earlier <= limits.earlier and own.later <= limits.later }
 }
 
