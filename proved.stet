@@ -8,18 +8,29 @@ import ./leash { Limits, Meter, Places, PopKey, Released, Shuffler, Terms }
 import ./places { out_of_places }
 import ./rules
 
-// An item to push, with any limits of its own, and the pops to make before pushing it. A pop may be
-// plain, or have a key, or have one that's missing.
-pub data Step {
-  item: Text,
-  key: Text?,
-  earlier: Places?,
-  later: Places?,
-  pops_before: List<PopKey<Text>>,
+// An item, with any key and any limits of its own.
+pub data Pushed { item: Text, key: Text?, earlier: Places?, later: Places? }
+
+// A pop's key may be left out, missing or given.
+pub type Call = push(Pushed) | pop(PopKey<Text>)
+
+inline fn make_call(edit shuffler: Shuffler<Text>, call: Call) -> Released<Text>? {
+  match call {
+    :push(next) => shuffler.push(next.item, next.key, next.earlier, next.later)
+    :pop(key) => shuffler.pop(key)
+  }
 }
 
-// Runs any stream through a shuffler, with pops at any points, and returns all that comes out.
-pub fn run(stream: [Step], limits: Limits, seed: i128) -> List<Released<Text>> {
+// The items that the calls push, in order.
+spec fn stream_of(calls: [Call]) -> [Pushed] {
+  last = calls.last() else return []
+  stream_of(calls[..calls.size - 1]) + if last is :push(next) { [next] } else { [] }
+}
+
+// Makes any calls on a shuffler, pops until nothing is left, and returns all that comes out.
+pub fn run(calls: [Call], limits: Limits, seed: i128) -> List<Released<Text>> {
+  spec stream = stream_of(calls)
+
   // Every item comes out exactly once, and nothing else does.
   claim result.size == stream.size
   claim every out in result {
@@ -58,18 +69,10 @@ pub fn run(stream: [Step], limits: Limits, seed: i128) -> List<Released<Text>> {
   claim terminates
 
   var shuffler = Shuffler<Text, Text>.new(limits, seed), output = List<Released<Text>>()
-  for at, step in stream {
-    invariant shuffler.limits == limits and is_in_step(shuffler, stream[..at], output)
+  for at, call in calls {
+    invariant shuffler.limits == limits and is_in_step(shuffler, stream_of(calls[..at]), output)
 
-    for key in step.pops_before {
-      invariant shuffler.limits == limits and is_in_step(shuffler, stream[..at], output)
-
-      if shuffler.pop(key) is some(released) { output.push(released) }
-    }
-
-    if shuffler.push(step.item, step.key, step.earlier, step.later) is some(released) {
-      output.push(released)
-    }
+    if make_call(edit shuffler, call) is some(released) { output.push(released) }
   }
 
   while shuffler.pop() is some(released) {
@@ -83,15 +86,15 @@ pub fn run(stream: [Step], limits: Limits, seed: i128) -> List<Released<Text>> {
 }
 
 // Whether the shuffler's history is what the caller has put in and taken out.
-spec fn is_in_step(shuffler: Shuffler<Text>, input: [Step], output: [Released<Text>]) -> Bool {
+spec fn is_in_step(shuffler: Shuffler<Text>, input: [Pushed], output: [Released<Text>]) -> Bool {
   shuffler.pushed().size == input.size
     and shuffler.terms().size == input.size
     and shuffler.order().size == output.size
-    and (every from, step in input {
-      shuffler.pushed()[from].item == step.item
-        and shuffler.pushed()[from].key == step.key
-        and (step.earlier is not some(earlier) or shuffler.terms()[from].earlier <= earlier)
-        and (step.later is not some(later) or shuffler.terms()[from].later <= later)
+    and (every from, given in input {
+      shuffler.pushed()[from].item == given.item
+        and shuffler.pushed()[from].key == given.key
+        and (given.earlier is not some(earlier) or shuffler.terms()[from].earlier <= earlier)
+        and (given.later is not some(later) or shuffler.terms()[from].later <= later)
     })
     and every to, out in output {
       out.from == shuffler.order()[to]
@@ -100,8 +103,6 @@ spec fn is_in_step(shuffler: Shuffler<Text>, input: [Step], output: [Released<Te
         and out.item == input[out.from].item
     }
 }
-
-pub type Call = push(Text, Text?, Places?, Places?) | pop(PopKey<Text>)
 
 // Makes any calls on a shuffler, and shows a meter all that comes out. The calls may stop anywhere,
 // so the claims are true at every moment of a stream.
@@ -113,12 +114,7 @@ pub fn measure(calls: [Call], limits: Limits, seed: i128) -> Meter {
   for call in calls {
     invariant shuffler.limits == limits and meter.recorded() == shuffler.order()
 
-    returned = match call {
-      :push(item, key, earlier, later) => shuffler.push(item, key, earlier, later)
-      :pop(key) => shuffler.pop(key)
-    }
-
-    if returned is some(released) { meter.record(released.from) }
+    if make_call(edit shuffler, call) is some(released) { meter.record(released.from) }
   }
 
   proof meter.memory_is_bounded(limits.later)
