@@ -11,10 +11,10 @@ block() {
 }
 
 block 1 | release readme >"$scratch/printed"
-test "$(grep -c ' -> [0-5]: .* signs ' "$scratch/printed")" -eq 6
+block 2 | cmp - "$scratch/printed"
 
-block 2 | release own_limits >"$scratch/printed"
-block 3 | cmp - "$scratch/printed"
+block 3 | release own_limits >"$scratch/printed"
+block 4 | cmp - "$scratch/printed"
 
-block 4 | release pop_by_key >"$scratch/printed"
-block 5 | cmp - "$scratch/printed"
+block 5 | release pop_by_key >"$scratch/printed"
+block 6 | cmp - "$scratch/printed"
